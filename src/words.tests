@@ -1,0 +1,27 @@
+fn stands_alone(before: Str, word: Str, after: Str) -> Bool {
+  text = "{before}{word}{after}"
+  is_clear_before(text, before.size) and is_clear_after(text, before.size + word.size)
+}
+
+test "spaces, punctuation and the ends of the text set a word apart" {
+  edge = each("", " ", "\u{a0}", ",", "-", "/", "(", "'", ".", "...", "—", "⚠", "A ", "A...A-")
+  expect stands_alone(edge, "EVAC", "")
+  expect stands_alone("", "EVAC", each("", " A", ".", ". A", "...A", "' A", "-A", "/A", "…A"))
+}
+
+test "a letter, a digit or an accent carries a word on" {
+  edge = each("U", "u", "9", "É", "ñ", "避", "٣", "\u{301}")
+  expect not stands_alone(edge, "EVAC", "")
+  expect not stands_alone("", "EVAC", edge)
+}
+
+test "an apostrophe, a period or a soft hyphen inside a word doesn't split it" {
+  joiner = each("'", "’", ".", "\u{ad}")
+  expect not stands_alone("COUNTY{joiner}", "S", "")
+  expect not stands_alone("", "EVAC", "{joiner}UEE")
+}
+
+test "no word starts or ends inside a character, or outside the text" {
+  at = each(-1, 1, 2, 4)
+  expect not is_clear_before("—", at) and not is_clear_after("—", at)
+}
