@@ -1,0 +1,67 @@
+// The desk's table of abbreviations, which is read from CSV.
+import csv
+import unicode
+
+pub data Entry { abbreviation: Text, full: Text, short: Text }
+
+// A row that would be unsafe to guess at. Lines count from 1.
+pub type TableError =
+  | bad_csv(Text)
+  | missing_column(Text)
+  | blank_cell(line: Int, column: Text)
+  | control_character(line: Int, column: Text)
+  | repeated(line: Int, abbreviation: Text, first_line: Int)
+
+pub fn TableError.message(self) -> Text {
+  match self {
+    :bad_csv(reason) => reason
+    :missing_column(column) => "the first row has no column named {column}"
+    :blank_cell(line, column) => "line {line}: the {column} cell is blank"
+    :control_character(line, column) =>
+      "line {line}: the {column} cell has a line break, a tab or another control character"
+    :repeated(line, abbreviation, first_line) =>
+      "line {line}: {abbreviation} is already on line {first_line}"
+  }
+}
+
+const columns: List<Text> = ["abbreviation", "full", "short"]
+
+// Returns the table's entries in order. No two have the same abbreviation, and no cell is blank.
+pub fn parse(text: Str) -> List<Entry> {
+  read_entries(text) catch csv.ParseError(reason) { fail TableError.bad_csv("{reason}") }
+}
+
+fn read_entries(text: Str) -> List<Entry> {
+  var rows = csv.named_reader(text, ',')
+  rows.rename_columns(name => name.trim().lower_ascii())
+  for column in columns {
+    if not rows.names.has(column) { fail TableError.missing_column(column) }
+  }
+
+  var entries = List<Entry>(), first_lines = Map<Text, Int>()
+  while rows.next() {
+    // A spreadsheet saves an empty row as a line of commas.
+    if rows.row.all(cell => unicode.trim(cell).is_empty()) { continue }
+
+    abbreviation = read_cell(rows, "abbreviation")
+    if first_lines.get(abbreviation) is some(first_line) {
+      fail TableError.repeated(rows.line, abbreviation, first_line)
+    }
+
+    first_lines[abbreviation] = rows.line
+    entries.push(Entry {
+      abbreviation,
+      full: read_cell(rows, "full"),
+      short: read_cell(rows, "short"),
+    })
+  }
+
+  entries
+}
+
+fn read_cell(rows: csv.Reader, column: Str) -> Text {
+  cell = unicode.trim(rows.get(column) else panic("every row has each of the header's columns"))
+  if cell.is_empty() { fail TableError.blank_cell(rows.line, column) }
+  if cell.has_controls() { fail TableError.control_character(rows.line, column) }
+  cell
+}

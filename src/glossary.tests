@@ -1,0 +1,50 @@
+const header = "abbreviation,full,short\n"
+
+fn refusal(text: Str) -> Text {
+  _ = parse(text) catch problem { return problem.message() }
+  "accepted"
+}
+
+test "each row is an entry" {
+  expect parse(header).is_empty()
+  expect parse("{header}RTE,ROUTE,RT\nDC,\"WASHINGTON, DC\",DC") == [
+    Entry { abbreviation: "RTE", full: "ROUTE", short: "RT" },
+    Entry { abbreviation: "DC", full: "WASHINGTON, DC", short: "DC" },
+  ]
+}
+
+test "a table may come from a spreadsheet" {
+  saved = "\u{feff}Short,Notes, Abbreviation ,FULL\r\n,,,\r\n\r\nRT ,,\u{a0}RTE, ROUTE\r\n"
+  expect parse(saved) == [Entry { abbreviation: "RTE", full: "ROUTE", short: "RT" }]
+}
+
+test "a short form may be longer than its full form" {
+  expect parse("{header}HR,HOUR,60 MIN").size == 1
+}
+
+test "a table without the three columns is refused" {
+  expect refusal("") == "the first row has no column named abbreviation"
+  expect refusal("RTE,ROUTE,RT\n") == "the first row has no column named abbreviation"
+  expect refusal("abbreviation,full\n") == "the first row has no column named short"
+}
+
+test "a bad row is refused, with its line" {
+  expect refusal("{header} ,ROUTE,RT") == "line 2: the abbreviation cell is blank"
+  expect refusal("{header}RTE,,RT") == "line 2: the full cell is blank"
+  expect refusal("{header}\nRTE,ROUTE,") == "line 3: the short cell is blank"
+  expect refusal("{header}RTE,\"ROU\nTE\",RT")
+    == "line 2: the full cell has a line break, a tab or another control character"
+  expect refusal("{header}ST,STREET,ST\nRD,ROAD,RD\nST ,SAINT,ST")
+    == "line 4: ST is already on line 2"
+  expect parse("{header}DC,WASHINGTON, DC,DC") fails :bad_csv(_)
+  expect parse("{header}RTE,\"ROUTE,RT") fails :bad_csv(_)
+}
+
+test "a damaged table is read or refused, and never gives a blank cell" (at: u8, byte: Ascii?) {
+  var bytes = copy "{header}RTE,ROUTE,RT\nN,\"N, S\",N\n".bytes
+  index = Int(at) % bytes.size
+  if byte is some(damage) { bytes[index] = damage } else { bytes.truncate(index) }
+
+  entries = parse(bytes.utf8_lossy()) catch _ { return }
+  expect entries.all(entry => entry.abbreviation != "" and entry.full != "" and entry.short != "")
+}
