@@ -1,0 +1,87 @@
+// Chooses which expansions fall back. Each has a saving: the number of characters by which its
+// short form is shorter than its full form. That may be zero, or even negative.
+
+pub type Form = full | short
+
+// The characters that a choice of forms saves on the first `count` expansions.
+pub spec fn saved(savings: [Int], forms: [Form], count: Int) -> Int {
+  if not (0 < count <= min(savings.size, forms.size)) { return 0 }
+  saved(savings, forms, count - 1) + if forms[count - 1] is :short { savings[count - 1] } else { 0 }
+}
+
+// Whether the fallbacks are the latest ones that help, with none to spare.
+pub spec fn is_late_and_needed(savings: [Int], forms: [Form], excess: Int) -> Bool {
+  forms.size == savings.size and every index in 0..forms.size {
+    if forms[index] is :short {
+      savings[index] > 0
+        and saved(savings, forms, forms.size) - saved(savings, forms, index + 1) < excess
+        and every later in index..forms.size {
+          if savings[later] > 0 { forms[later] is :short }
+        }
+    }
+  }
+}
+
+// `excess` is how far over its budget the crawl is with every form full, so it's zero or less if
+// that fits. Returns none if no choice of forms saves that much.
+pub fn choose_forms(savings: [Int], excess: Int) -> List<Form>? {
+  claim if result is some(forms) {
+    saved(savings, forms, savings.size) >= excess and is_late_and_needed(savings, forms, excess)
+  }
+
+  claim if result is none {
+    every forms: List<Form> { saved(savings, forms, savings.size) < excess }
+  }
+
+  // Every expansion from `cut` on falls back, if that makes it shorter.
+  var cut = savings.size, left = excess
+  while left > 0 {
+    invariant 0 <= cut <= savings.size
+    invariant left == excess - (most_saved(savings, savings.size) - most_saved(savings, cut))
+    invariant every index in cut..savings.size {
+      most_saved(savings, savings.size) - most_saved(savings, index + 1) < excess
+    }
+
+    if cut == 0 {
+      prove every forms: List<Form> { saved(savings, forms, savings.size) < excess } by {
+        no_choice_saves_more(savings, forms, savings.size)
+      }
+
+      return none
+    }
+
+    cut -= 1
+    left -= max(savings[cut], 0)
+  }
+
+  forms = List.filled_by(savings.size, index => {
+    if index >= cut and savings[index] > 0 { Form.short } else { Form.full }
+  })
+
+  prove every count in cut..=savings.size {
+    saved(savings, forms, count) == most_saved(savings, count) - most_saved(savings, cut)
+  } by {
+    saved_from_cut(savings, forms, cut, count)
+  }
+
+  forms
+}
+
+spec fn most_saved(savings: [Int], count: Int) -> Int {
+  if not (0 < count <= savings.size) { return 0 }
+  most_saved(savings, count - 1) + max(savings[count - 1], 0)
+}
+
+proof fn no_choice_saves_more(savings: [Int], forms: [Form], count: Int) {
+  claim saved(savings, forms, count) <= most_saved(savings, count)
+}
+
+proof fn saved_from_cut(savings: [Int], forms: [Form], cut: Int, count: Int) {
+  require forms.size == savings.size, 0 <= cut <= savings.size, 0 <= count <= savings.size
+  require every index in 0..forms.size {
+    (forms[index] is :short) == (index >= cut and savings[index] > 0)
+  }
+
+  claim saved(savings, forms, count)
+    == most_saved(savings, count) - most_saved(savings, min(cut, count))
+}
