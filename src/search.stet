@@ -33,6 +33,10 @@ pub spec fn gap_start(hits: [Hit], index: Int) -> Int {
   if 0 < index <= hits.size { hits[index - 1].end } else { 0 }
 }
 
+pub spec fn are_in_order(draft: [u8], hits: [Hit]) -> Bool {
+  every index, hit in hits { gap_start(hits, index) <= hit.start <= hit.end <= draft.size }
+}
+
 pub spec fn none_starts_in(draft: Str, entries: [Entry], from: Int, to: Int) -> Bool {
   every at in from..to {
     every entry in entries { not stands_at(draft, entry.abbreviation, at) }
@@ -46,11 +50,9 @@ pub fn find_hits(draft: Str, entries: [Entry]) -> List<Hit> {
   }
 
   // The hits are in order, they don't overlap, and nothing is missed between them or after them.
+  claim if succeeds { are_in_order(draft, result) }
   claim if succeeds {
-    every index, hit in result {
-      gap_start(result, index) <= hit.start
-        and none_starts_in(draft, entries, gap_start(result, index), hit.start)
-    }
+    every index, hit in result { none_starts_in(draft, entries, gap_start(result, index), hit.start) }
   }
 
   claim if succeeds {

@@ -1,0 +1,121 @@
+// Writes the text for air, within its budget if it can be.
+part proofs/crawl
+
+import ./budget { Form }
+import ./search { Hit, gap_start }
+
+// `forms` has the form that each hit was written in, and `overrun` is 0 if the text fits.
+pub data Crawl { text: Text, forms: List<Form>, overrun: Int }
+
+// The draft with each hit replaced by the chosen one of its entry's forms, and nothing else
+// changed.
+pub spec fn aired(draft: [u8], hits: [Hit], forms: [Form]) -> [u8] {
+  require search.are_in_order(draft, hits), forms.size == hits.size
+
+  aired_through(draft, hits, forms, hits.size) + draft[gap_start(hits, hits.size)..]
+}
+
+// The same, as far as the end of the first `count` hits.
+spec fn aired_through(draft: [u8], hits: [Hit], forms: [Form], count: Int) -> [u8] {
+  require search.are_in_order(draft, hits), forms.size == hits.size, 0 <= count <= hits.size
+
+  if count == 0 { return [] }
+  hit = hits[count - 1]
+  aired_through(draft, hits, forms, count - 1)
+    + draft[gap_start(hits, count - 1)..hit.start]
+    + if forms[count - 1] is :full { hit.entry.full.bytes } else { hit.entry.short.bytes }
+}
+
+spec fn has_shorter_form(hit: Hit) -> Bool {
+  hit.entry.short.bytes.char_count() < hit.entry.full.bytes.char_count()
+}
+
+pub fn fit(draft: Str, hits: [Hit], max_chars: Size) -> Crawl {
+  proved require search.are_in_order(draft, hits)
+  claim result.forms.size == hits.size and result.text.bytes == aired(draft, hits, result.forms)
+
+  // If any choice of forms fits, the text does.
+  claim every choice: List<Form> {
+    if choice.size == hits.size and aired(draft, hits, choice).char_count() <= max_chars {
+      result.text.char_count() <= max_chars
+    }
+  }
+
+  // Otherwise every form is short, and the overrun is exact.
+  claim result.overrun == max(result.text.char_count() - max_chars, 0)
+  claim if result.overrun > 0 {
+    every form in result.forms { form is :short }
+  }
+
+  // In a text that fits, a fallback makes it shorter, and all the later ones that would are made
+  // too.
+  claim every index, form in result.forms {
+    if result.overrun == 0 and form is :short {
+      has_shorter_form(hits[index]) and every later in index..hits.size {
+        if has_shorter_form(hits[later]) { result.forms[later] is :short }
+      }
+    }
+  }
+
+  // No fallback is to spare: with it and those before it written in full, the text wouldn't fit.
+  claim every index, form in result.forms {
+    if result.overrun == 0 and form is :short {
+      aired(draft, hits, full_through(result.forms, index)).char_count() > max_chars
+    }
+  }
+
+  all_full = List.filled(hits.size, Form.full)
+  excess = write(draft, hits, all_full).char_count() - max_chars
+  savings = hits.map(hit => hit.entry.full.char_count() - hit.entry.short.char_count())
+  forms = budget.choose_forms(savings, excess) else List.filled(hits.size, Form.short)
+  text = write(draft, hits, forms)
+
+  proof length_after_savings(draft, hits, savings, all_full, forms)
+  prove every choice: List<Form> {
+    if choice.size == hits.size {
+      aired(draft, hits, choice).char_count()
+        == max_chars + excess - budget.saved(savings, choice, hits.size)
+    }
+  } by {
+    length_after_savings(draft, hits, savings, all_full, choice)
+  }
+
+  prove every index in 0..hits.size {
+    aired(draft, hits, full_through(forms, index)).char_count()
+      == text.char_count() + budget.saved(savings, forms, index + 1)
+  } by {
+    length_after_savings(draft, hits, savings, all_full, full_through(forms, index))
+    saved_after(savings, forms, index, hits.size)
+  }
+
+  Crawl { overrun: max(text.char_count() - max_chars, 0), text, forms }
+}
+
+fn write(draft: Str, hits: [Hit], forms: [Form]) -> Text {
+  proved require search.are_in_order(draft, hits), forms.size == hits.size
+  claim result.bytes == aired(draft, hits, forms)
+
+  var text = "", at = 0
+  for index, hit in hits {
+    invariant at == gap_start(hits, index)
+    invariant text.bytes == aired_through(draft, hits, forms, index)
+
+    text.add(draft[at..hit.start])
+    match forms[index] {
+      :full => text.add(hit.entry.full)
+      :short => text.add(hit.entry.short)
+    }
+
+    at = hit.end
+  }
+
+  text.add(draft[at..])
+  text
+}
+
+// The same forms, but full up to and including the one at `last`.
+spec fn full_through(forms: [Form], last: Int) -> [Form] {
+  claim result.size == forms.size
+
+  range_list(0, forms.size).map(index => if index <= last { Form.full } else { forms[index] })
+}
