@@ -52,7 +52,9 @@ pub fn find_hits(draft: Str, entries: [Entry]) -> List<Hit> {
   // The hits are in order, they don't overlap, and nothing is missed between them or after them.
   claim if succeeds { are_in_order(draft, result) }
   claim if succeeds {
-    every index, hit in result { none_starts_in(draft, entries, gap_start(result, index), hit.start) }
+    every index, hit in result {
+      none_starts_in(draft, entries, gap_start(result, index), hit.start)
+    }
   }
 
   claim if succeeds {

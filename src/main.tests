@@ -1,0 +1,74 @@
+// These tests run the real main on a simulated machine.
+import server/scenarios { CommandResult, run_command, start_command, write_file }
+
+const desk_table = """
+  abbreviation,full,short
+  SVR,SEVERE,SEVERE
+  SVR TSTM WRNG,SEVERE THUNDERSTORM WARNING,SEVERE STORM WARNING
+  EVAC,EVACUATE,LEAVE
+  RTE,ROUTE,RT
+  """
+
+fn with_tool(scene: fn()) {
+  files: [(Str, [u8])] = [("desk.csv", desk_table), ("draft.txt", "EVAC RTE 9\n")]
+  scenarios.run(main, autostart: false, files: files, scene)
+}
+
+fn expand(typed: Str, budget: Int) -> CommandResult {
+  run_command("--table desk.csv --budget {budget}", input: typed)
+}
+
+fn refused(message: Str) -> CommandResult {
+  CommandResult { exit_code: 2, stderr: "crawl: {message}\n" }
+}
+
+test "the draft comes from a file or from standard input" with scenarios {
+  with_tool(() => {
+    aired = CommandResult { stdout: "EVACUATE ROUTE 9\n" }
+    expect run_command("-t desk.csv -b 16 draft.txt") == aired
+    expect run_command("-t desk.csv -b 16 -", input: "EVAC RTE 9") == aired
+    expect expand("EVAC RTE 9\r\n", 16) == aired
+    expect expand("SVR TSTM\nWRNG\n", 80)
+      == CommandResult { stdout: "SEVERE THUNDERSTORM WARNING\n" }
+    expect expand("", 0) == CommandResult { stdout: "\n" }
+  })
+}
+
+test "an overrun is reported, and the crawl is still written" with scenarios {
+  with_tool(() => {
+    expect expand("SVR", 5) == CommandResult {
+      exit_code: 1,
+      stdout: "SEVERE\n",
+      stderr: "overrun: 1 character over the budget of 5\n",
+    }
+  })
+}
+
+test "bad input puts nothing on air" with scenarios {
+  with_tool(() => {
+    write_file("twice.csv", "{desk_table}\nRTE,RATE,RT")
+    write_file("latin1", [0xd1])
+    expect run_command("-t twice.csv -b 9 draft.txt")
+      == refused("bad table: line 6: RTE is already on line 5")
+    expect run_command("-t x -b 9 draft.txt")
+      == refused("can't read the table: \"x\": no such file or folder")
+    expect run_command("-t desk.csv -b 9 x")
+      == refused("can't read the draft: \"x\": no such file or folder")
+    expect run_command("-t desk.csv -b 9 latin1") == refused("the draft isn't UTF-8")
+
+    for arguments in [
+      "-t latin1 -b 9", "-t desk.csv", "-b 9", "-t desk.csv -b -1", "-t desk.csv -b x",
+    ] {
+      outcome = run_command("{arguments} draft.txt")
+      expect outcome.exit_code == 2 and outcome.stdout == ""
+    }
+  })
+}
+
+test "a crawl that can't be written isn't a success" with scenarios {
+  with_tool(() => {
+    process = start_command("-t desk.csv -b 80 draft.txt")
+    process.close_output()
+    expect process.wait_for_exit(1m) == 3
+  })
+}
