@@ -9,6 +9,7 @@ import system
 import ./crawl
 import ./draft
 import ./glossary { Entry }
+import ./report
 import ./search
 
 // Expands the abbreviations in an alert crawl, and keeps it within its character budget.
@@ -52,10 +53,7 @@ fn run(options: Options) -> Bool {
     fail Failure.lost_output("the crawl wasn't written in full: {e}")
   }
 
-  if fitted.overrun > 0 {
-    characters = fitted.overrun.with_noun("character", "characters")
-    io.print_error("overrun: {characters} over the budget of {options.budget}")
-  }
+  for line in report.lines(drafted, hits, fitted, options.budget) { io.print_error(line) }
 
   fitted.overrun == 0
 }

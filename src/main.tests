@@ -44,6 +44,34 @@ test "an overrun is reported, and the crawl is still written" with scenarios {
   })
 }
 
+test "every fallback is listed, with its place in the draft" with scenarios {
+  with_tool(() => {
+    expect expand("RTE 9 — EVAC RTE 4", 21) == CommandResult {
+      stdout: "ROUTE 9 — LEAVE RT 4\n",
+      stderr: """
+        fallback at character 9: EVAC is written as "LEAVE", not "EVACUATE"
+        fallback at character 14: RTE is written as "RT", not "ROUTE"
+
+        """,
+    }
+  })
+}
+
+test "an overrun lists its fallbacks, but not an entry whose two forms are the same"
+    with scenarios {
+  with_tool(() => {
+    expect expand("SVR EVAC", 10) == CommandResult {
+      exit_code: 1,
+      stdout: "SEVERE LEAVE\n",
+      stderr: """
+        fallback at character 5: EVAC is written as "LEAVE", not "EVACUATE"
+        overrun: 2 characters over the budget of 10
+
+        """,
+    }
+  })
+}
+
 test "bad input puts nothing on air" with scenarios {
   with_tool(() => {
     write_file("twice.csv", "{desk_table}\nRTE,RATE,RT")

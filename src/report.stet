@@ -1,0 +1,42 @@
+// Tells the desk what to look at before the crawl airs.
+import ./crawl { Crawl }
+import ./search { Hit }
+
+// Something to say about the place in the draft that begins at the byte offset `start`.
+type Notice { start: Size, kind: Str, message: Text }
+
+// Returns a line for each fallback, in the draft's order, and then one for any overrun.
+pub fn lines(draft: Str, hits: [Hit], fitted: Crawl, max_chars: Size) -> List<Text> {
+  var report = with_positions(draft, fallbacks(hits, fitted))
+  if fitted.overrun > 0 {
+    characters = fitted.overrun.with_noun("character", "characters")
+    report.push("overrun: {characters} over the budget of {max_chars}")
+  }
+
+  report
+}
+
+fn fallbacks(hits: [Hit], fitted: Crawl) -> List<Notice> {
+  var notices = List<Notice>()
+  for index, hit in hits {
+    entry = hit.entry
+    if fitted.forms[index] is :short and entry.short != entry.full {
+      message = "{entry.abbreviation} is written as \"{entry.short}\", not \"{entry.full}\""
+      notices.push(Notice { start: hit.start, kind: "fallback", message })
+    }
+  }
+
+  notices
+}
+
+// The notices have to be in order, so that the draft's characters are counted only once.
+fn with_positions(draft: Str, notices: [Notice]) -> List<Text> {
+  var report = List<Text>(), at = 0, position = 1
+  for notice in notices {
+    position += draft[at..notice.start].char_count()
+    at = notice.start
+    report.push("{notice.kind} at character {position}: {notice.message}")
+  }
+
+  report
+}
