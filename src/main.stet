@@ -53,7 +53,7 @@ fn run(options: Options) -> Bool {
     fail Failure.lost_output("the crawl wasn't written in full: {e}")
   }
 
-  for line in report.lines(drafted, hits, fitted, options.budget) { io.print_error(line) }
+  for line in report.lines(drafted, entries, hits, fitted, options.budget) { io.print_error(line) }
 
   fitted.overrun == 0
 }

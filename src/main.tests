@@ -72,6 +72,20 @@ test "an overrun lists its fallbacks, but not an entry whose two forms are the s
   })
 }
 
+test "unrecognized shorthand is listed, and airs as it was typed" with scenarios {
+  with_tool(() => {
+    expect expand("EVAC CNTY RTE 9 TO HWY 4", 27) == CommandResult {
+      stdout: "EVACUATE CNTY RT 9 TO HWY 4\n",
+      stderr: """
+        fallback at character 11: RTE is written as "RT", not "ROUTE"
+        unrecognized at character 6: CNTY
+        unrecognized at character 20: HWY
+
+        """,
+    }
+  })
+}
+
 test "bad input puts nothing on air" with scenarios {
   with_tool(() => {
     write_file("twice.csv", "{desk_table}\nRTE,RATE,RT")

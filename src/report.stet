@@ -1,13 +1,23 @@
 // Tells the desk what to look at before the crawl airs.
 import ./crawl { Crawl }
+import ./glossary { Entry }
 import ./search { Hit }
+import ./shorthand
 
 // Something to say about the place in the draft that begins at the byte offset `start`.
 type Notice { start: Size, kind: Str, message: Text }
 
-// Returns a line for each fallback, in the draft's order, and then one for any overrun.
-pub fn lines(draft: Str, hits: [Hit], fitted: Crawl, max_chars: Size) -> List<Text> {
-  var report = with_positions(draft, fallbacks(hits, fitted))
+// Returns a line for each fallback, then for each unrecognized word, and then for any overrun.
+pub fn lines(
+  draft: Str,
+  entries: [Entry],
+  hits: [Hit],
+  fitted: Crawl,
+  max_chars: Size,
+) -> List<Text> {
+  unrecognized = shorthand.unrecognized(draft, entries, hits)
+    .map(word => Notice { start: word.start, kind: "unrecognized", message: word.text })
+  var report = with_positions(draft, fallbacks(hits, fitted)) + with_positions(draft, unrecognized)
   if fitted.overrun > 0 {
     characters = fitted.overrun.with_noun("character", "characters")
     report.push("overrun: {characters} over the budget of {max_chars}")

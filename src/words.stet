@@ -52,4 +52,20 @@ pub fn is_clear_after(text: Str, at: Int) -> Bool {
   not is_in_word(text[..at], char, after)
 }
 
+pub data Word { start: Size, text: Str }
+
+// Returns the text's words, in order.
+pub fn split(text: Str) -> List<Word> {
+  var found = List<Word>(), start = 0
+  for (at, char) in unicode.char_indices(text) {
+    next = at + char.utf8_size()
+    if is_in_word(text[..at], char, text[next..]) { continue }
+    if start < at { found.push(Word { start, text: text[start..at] }) }
+    start = next
+  }
+
+  if start < text.size { found.push(Word { start, text: text[start..] }) }
+  found
+}
+
 pub spec fn is_ascii_alphanumeric(byte: u8) -> Bool { byte is 'A'..='Z' | 'a'..='z' | '0'..='9' }

@@ -25,3 +25,15 @@ test "no word starts or ends inside a character, or outside the text" {
   at = each(-1, 1, 2, 4)
   expect not is_clear_before("—", at) and not is_clear_after("—", at)
 }
+
+test "a text splits into its words" {
+  expect split("'AÑO'...U.S. 9-N").map(word => "{word.start} {word.text}")
+    == ["1 AÑO", "9 U.S", "14 9", "16 N"]
+  expect split(each("", " ", "...")).is_empty()
+}
+
+test "each word that's split off is a whole word" (text: Text) {
+  for word in split(text) {
+    expect is_clear_before(text, word.start) and is_clear_after(text, word.start + word.text.size)
+  }
+}

@@ -1,0 +1,70 @@
+// Picks out the words that look like shorthand and weren't expanded. A crawl may be all in
+// capitals, so this leans toward listing a word unless it's known to be plain.
+import unicode
+import ./glossary { Entry }
+import ./search { Hit }
+import ./words { Word }
+
+// Everyday words, and those that alerts often use, in capitals.
+const common_words: Str = embed "plain_words.txt"
+
+// These may follow a number with no space, as in 5TH and 9PM.
+const number_endings: List<Text> = ["ST", "ND", "RD", "TH", "AM", "PM"]
+
+// Both sets are in capitals. `plain` has the common words and the words of the full forms, and
+// `abbreviated` has the words of the abbreviations.
+type Vocabulary { plain: Set<Text>, abbreviated: Set<Text> }
+
+fn Vocabulary.new(entries: [Entry]) -> Vocabulary {
+  var vocabulary = Vocabulary { plain: Set.of(in_capitals(common_words)), abbreviated: Set() }
+  for entry in entries {
+    vocabulary.plain.extend(in_capitals(entry.full))
+    vocabulary.abbreviated.extend(in_capitals(entry.abbreviation))
+  }
+
+  vocabulary
+}
+
+fn in_capitals(text: Str) -> List<Text> { words.split(text).map(word => capitalized(word.text)) }
+
+// The spelling by which a word is looked up: in capitals, and without a possessive's 'S.
+fn capitalized(word: Str) -> Text { unicode.upper(word).replace("’", "'").trim_suffix("'S") }
+
+fn Vocabulary.is_shorthand(self, word: Str) -> Bool {
+  key = capitalized(word)
+  if is_number(key) or @plain.has(key) { return false }
+  if @abbreviated.has(key) { return true }
+
+  // A shorter stem would pass INS or ORS as a plural.
+  if key.strip_suffix("S") is some(stem) and stem.size >= 3 and @plain.has(stem) { return false }
+  is_all_capitals(word) or has_no_vowel(key)
+}
+
+fn is_number(key: Str) -> Bool {
+  ending = key[key.skip(0, ascii_set("0123456789."))..]
+  not key.char_list().any(unicode.is_letter)
+    or (ending.size < key.size and number_endings.has(ending))
+}
+
+fn is_all_capitals(word: Str) -> Bool {
+  chars = word.char_list()
+  chars.any(unicode.is_upper) and not chars.any(unicode.is_lower)
+}
+
+// Y doesn't count, or Hwy and Cnty would pass.
+fn has_no_vowel(key: Str) -> Bool { key.is_ascii() and key.find_in(ascii_set("AEIOU")) is none }
+
+// Returns those words in the draft's order. `hits` are the draft's own, as `find_hits` gives them.
+pub fn unrecognized(draft: Str, entries: [Entry], hits: [Hit]) -> List<Word> {
+  from draft
+
+  vocabulary = Vocabulary(entries)
+  var found = List<Word>(), next_hit = 0
+  for word in words.split(draft) {
+    while next_hit < hits.size and hits[next_hit].end <= word.start { next_hit += 1 }
+    was_expanded = next_hit < hits.size and hits[next_hit].start <= word.start
+    if not was_expanded and vocabulary.is_shorthand(word.text) { found.push(word) }
+  }
+
+  found
+}
