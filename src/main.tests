@@ -1,5 +1,6 @@
 // These tests run the real main on a simulated machine.
 import server/scenarios { CommandResult, run_command, start_command, write_file }
+import ./model { Row, Separator, Spelling }
 
 const desk_table = """
   abbreviation,full,short
@@ -112,5 +113,29 @@ test "a crawl that can't be written isn't a success" with scenarios {
     process = start_command("-t desk.csv -b 80 draft.txt")
     process.close_output()
     expect process.wait_for_exit(1m) == 3
+  })
+}
+
+// The budget is drawn near the crawl's own length, since that's where the choice of forms matters.
+type Squeeze = Int where -2 <= it <= 12
+
+test "matches a plain model" (
+  drawn: List<Row>,
+  parts: List<(Spelling, Separator)>,
+  squeeze: Squeeze,
+) with scenarios {
+  var rows = List<Row>(), csv_text = "abbreviation,full,short\n"
+  for row in drawn {
+    if rows.any(earlier => earlier.abbreviation == row.abbreviation) { continue }
+    rows.push(row)
+    csv_text.add("{row.abbreviation.text},{row.full.text},{row.short.text}\n")
+  }
+
+  typed = parts.map(part => "{part.0.text}{part.1.text}").join("")
+  unlimited = model.expected(typed.trim(), rows, Int.max_value())
+  budget = max(unlimited.stdout.char_count() - squeeze, 0)
+  with_tool(() => {
+    write_file("desk.csv", csv_text)
+    expect expand(typed, budget) == model.expected(typed.trim(), rows, budget)
   })
 }
