@@ -19,8 +19,8 @@ pub fn lines(
     .map(word => Notice { start: word.start, kind: "unrecognized", message: word.text })
   var report = with_positions(draft, fallbacks(hits, fitted)) + with_positions(draft, unrecognized)
   if fitted.overrun > 0 {
-    characters = fitted.overrun.with_noun("character", "characters")
-    report.push("overrun: {characters} over the budget of {max_chars}")
+    unit = if fitted.overrun == 1 { "character" } else { "characters" }
+    report.push("overrun: {fitted.overrun} {unit} over the budget of {max_chars}")
   }
 
   report

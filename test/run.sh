@@ -1,0 +1,51 @@
+#!/bin/sh
+# Tests the built program, $PROGRAM, on real files and pipes. It runs in an empty folder.
+set -eu
+
+# Runs the program, saves what it prints in the files out and err, and checks its exit code.
+expect_exit() {
+  expected_code=$1
+  shift
+  code=0
+  "$PROGRAM" "$@" > out 2> err || code=$?
+  if [ "$code" != "$expected_code" ]; then
+    echo "$*: expected exit code $expected_code, but got $code: $(tail -n 3 err)"
+    exit 1
+  fi
+}
+
+# The examples in README.md.
+cp "$(dirname "$0")/../examples/desk.csv" desk.csv
+echo 'SVR TSTM WRNG. EVAC RTE 9 IMMED' | expect_exit 0 --table desk.csv --budget 80
+echo 'SEVERE THUNDERSTORM WARNING. EVACUATE ROUTE 9 IMMEDIATELY' | diff - out
+diff /dev/null err
+
+echo 'SVR TSTM WRNG. EVAC RTE 9 BRDG IMMED' | expect_exit 0 --table desk.csv --budget 52
+echo 'SEVERE THUNDERSTORM WARNING. EVACUATE RT 9 BRDG NOW' | diff - out
+diff - err <<'END'
+fallback at character 21: RTE is written as "RT", not "ROUTE"
+fallback at character 32: IMMED is written as "NOW", not "IMMEDIATELY"
+unrecognized at character 27: BRDG
+END
+
+echo 'EVAC RTE 9' > draft.txt
+expect_exit 1 --table desk.csv --budget 8 draft.txt
+echo 'LEAVE RT 9' | diff - out
+tail -n 1 err | grep -qx 'overrun: 2 characters over the budget of 8'
+
+expect_exit 2 --table missing.csv --budget 8 draft.txt
+diff /dev/null out
+
+# Far more than a desk would have: 50,000 entries, and a draft with 500,000 abbreviations.
+# Each is 13 characters in full and 3 in short, with its space.
+awk 'BEGIN {
+  print "abbreviation,full,short"
+  for (i = 0; i < 50000; i++) print "Q" i ",THUNDERSTORM,TS"
+}' > large.csv
+awk 'BEGIN { for (i = 0; i < 500000; i++) print "Q" i % 50000 }' > large.txt
+expect_exit 0 --table large.csv --budget 3999999 large.txt
+[ "$(wc -c < out)" -eq 4000000 ]
+[ "$(grep -c '^fallback' err)" -eq 250000 ]
+
+expect_exit 1 --table large.csv --budget 1000000 large.txt
+tail -n 1 err | grep -qx 'overrun: 499999 characters over the budget of 1000000'
