@@ -16,3 +16,16 @@
 5. Later expansions fall back before earlier ones, and falling back stops as soon as the crawl fits.
 6. If nothing fits, every entry is short, nothing is cut off, and the overrun is reported to the character.
 7. The desk is told of every fallback, and of any shorthand that wasn't recognized.
+
+## Other rules
+
+- A draft is one crawl. Its lines are trimmed and joined with one space, and blank lines are dropped. Everything inside a line is kept, including repeated spaces and tabs.
+- Positions in the report count characters from 1 in that joined draft. The line ending after the output doesn't count against the budget.
+- An empty draft gives an empty line, and exit code 0.
+- Of two entries that overlap, the one that starts earlier wins, even if it's shorter.
+- Punctuation in an abbreviation doesn't let it touch a word: W/ is found in "W/ HAIL", but not in "W/HAIL".
+- A soft hyphen inside a word doesn't end it. Accents aren't normalized, so the table and the draft have to encode them the same way.
+- Once a later expansion has fallen back it stays short, even if an earlier fallback then leaves room for it.
+- An entry whose two forms are the same text is never listed as a fallback.
+- A plain word is still plain with 'S after it, or with S if it has at least three letters.
+- A table is refused if it repeats an abbreviation, or if one of a row's three cells is blank or has a control character. Cells are trimmed, column names may be in any case and order, and other columns and empty rows are ignored.
