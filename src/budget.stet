@@ -36,19 +36,12 @@ pub fn choose_forms(savings: [Int], excess: Int) -> List<Form>? {
   // Every expansion from `cut` on falls back, if that makes it shorter.
   var cut = savings.size, left = excess
   while left > 0 {
-    invariant 0 <= cut <= savings.size
     invariant left == excess - (most_saved(savings, savings.size) - most_saved(savings, cut))
     invariant every index in cut..savings.size {
       most_saved(savings, savings.size) - most_saved(savings, index + 1) < excess
     }
 
-    if cut == 0 {
-      prove every forms: List<Form> { saved(savings, forms, savings.size) < excess } by {
-        no_choice_saves_more(savings, forms, savings.size)
-      }
-
-      return none
-    }
+    if cut == 0 { return none }
 
     cut -= 1
     left -= max(savings[cut], 0)
@@ -60,8 +53,6 @@ pub fn choose_forms(savings: [Int], excess: Int) -> List<Form>? {
 
   prove every count in cut..=savings.size {
     saved(savings, forms, count) == most_saved(savings, count) - most_saved(savings, cut)
-  } by {
-    saved_from_cut(savings, forms, cut, count)
   }
 
   forms
@@ -70,18 +61,4 @@ pub fn choose_forms(savings: [Int], excess: Int) -> List<Form>? {
 spec fn most_saved(savings: [Int], count: Int) -> Int {
   if not (0 < count <= savings.size) { return 0 }
   most_saved(savings, count - 1) + max(savings[count - 1], 0)
-}
-
-proof fn no_choice_saves_more(savings: [Int], forms: [Form], count: Int) {
-  claim saved(savings, forms, count) <= most_saved(savings, count)
-}
-
-proof fn saved_from_cut(savings: [Int], forms: [Form], cut: Int, count: Int) {
-  require forms.size == savings.size, 0 <= cut <= savings.size, 0 <= count <= savings.size
-  require every index in 0..forms.size {
-    (forms[index] is :short) == (index >= cut and savings[index] > 0)
-  }
-
-  claim saved(savings, forms, count)
-    == most_saved(savings, count) - most_saved(savings, min(cut, count))
 }

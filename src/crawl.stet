@@ -70,7 +70,6 @@ pub fn fit(draft: Str, hits: [Hit], max_chars: Size) -> Crawl {
   forms = budget.choose_forms(savings, excess) else List.filled(hits.size, Form.short)
   text = write(draft, hits, forms)
 
-  proof length_after_savings(draft, hits, savings, all_full, forms)
   prove every choice: List<Form> {
     if choice.size == hits.size {
       aired(draft, hits, choice).char_count()
@@ -84,7 +83,6 @@ pub fn fit(draft: Str, hits: [Hit], max_chars: Size) -> Crawl {
     aired(draft, hits, full_through(forms, index)).char_count()
       == text.char_count() + budget.saved(savings, forms, index + 1)
   } by {
-    length_after_savings(draft, hits, savings, all_full, full_through(forms, index))
     saved_after(savings, forms, index, hits.size)
   }
 

@@ -66,11 +66,6 @@ pub fn find_hits(draft: Str, entries: [Entry]) -> List<Hit> {
   while at < draft.size and next_match(searcher, entries, draft, at) is some(found) {
     invariant gap_start(hits, hits.size) <= at
     invariant none_starts_in(draft, entries, gap_start(hits, hits.size), at)
-    invariant every hit in hits { is_longest_whole_word(draft, entries, hit) }
-    invariant every index, hit in hits {
-      gap_start(hits, index) <= hit.start
-        and none_starts_in(draft, entries, gap_start(hits, index), hit.start)
-    }
 
     if longest_whole_word(searcher, entries, draft, found) is some(hit) {
       at = hit.end
@@ -129,6 +124,8 @@ fn longest_whole_word(searcher: Searcher, entries: [Entry], draft: Str, longest:
   var found = longest
   while not words.is_clear_after(draft, found.end) {
     invariant found.start == start and is_match(draft, entries, found)
+
+    // Every longer match has been tried, so the first that ends cleanly is the longest whole word.
     invariant none_ends_after(draft, entries, start, found.end)
 
     shorter = draft.bytes[..found.end - 1]

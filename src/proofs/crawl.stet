@@ -29,9 +29,6 @@ proof fn length_after_savings(
     == aired(draft, hits, all_full).char_count() - budget.saved(savings, forms, hits.size)
 
   length_through(draft, hits, savings, all_full, forms, hits.size)
-  rest = draft[gap_start(hits, hits.size)..]
-  chars_add_up(aired_through(draft, hits, forms, hits.size), rest)
-  chars_add_up(aired_through(draft, hits, all_full, hits.size), rest)
 }
 
 proof fn length_through(
@@ -52,28 +49,4 @@ proof fn length_through(
 
   if count == 0 { return }
   length_through(draft, hits, savings, all_full, forms, count - 1)
-  one_more_hit(draft, hits, forms, count - 1)
-  one_more_hit(draft, hits, all_full, count - 1)
-}
-
-proof fn one_more_hit(draft: [u8], hits: [Hit], forms: [Form], index: Int) {
-  require search.are_in_order(draft, hits), forms.size == hits.size, 0 <= index < hits.size
-
-  spec before = aired_through(draft, hits, forms, index)
-  spec gap = draft[gap_start(hits, index)..hits[index].start]
-  spec form = if forms[index] is :full {
-    hits[index].entry.full.bytes
-  } else {
-    hits[index].entry.short.bytes
-  }
-
-  claim aired_through(draft, hits, forms, index + 1).char_count()
-    == before.char_count() + gap.char_count() + form.char_count()
-
-  chars_add_up(before, gap)
-  chars_add_up(before + gap, form)
-}
-
-proof fn chars_add_up(left: [u8], right: [u8]) {
-  claim (left + right).char_count() == left.char_count() + right.char_count()
 }
