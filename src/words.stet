@@ -31,8 +31,8 @@ fn is_in_word(before: Str, char: Char, after: Str) -> Bool {
 // Whether a whole word may start here: the character before, if any, is no part of a word.
 pub fn is_clear_before(text: Str, at: Int) -> Bool {
   claim if result { text.is_boundary(at) }
-  claim if result and at > 0 { not is_ascii_alphanumeric(text[at - 1]) }
-  claim if at == 0 or (0 < at <= text.size and text[at - 1] == ' ') { result }
+  claim if result { not is_ascii_word_part(text, at - 1) }
+  claim if 0 <= at <= text.size and is_ascii_word_break(text, at - 1) { result }
 
   if not text.is_boundary(at) { return false }
   var before = text[..at]
@@ -43,13 +43,19 @@ pub fn is_clear_before(text: Str, at: Int) -> Bool {
 // Whether a whole word may end here: the character after, if any, is no part of a word.
 pub fn is_clear_after(text: Str, at: Int) -> Bool {
   claim if result { text.is_boundary(at) }
-  claim if result and at < text.size { not is_ascii_alphanumeric(text[at]) }
-  claim if at == text.size or (0 <= at < text.size and text[at] == ' ') { result }
+  claim if result { not is_ascii_word_part(text, at) }
+  claim if 0 <= at <= text.size and is_ascii_word_break(text, at) { result }
 
   if not text.is_boundary(at) { return false }
   var after = text[at..]
   char = after.next_char() else return true
   not is_in_word(text[..at], char, after)
+}
+
+// In ASCII text, the claims above leave no place undecided.
+pub proof fn ascii_is_settled(text: [u8], at: Int) {
+  require every byte in text { byte < 128 }
+  claim is_ascii_word_break(text, at) == not is_ascii_word_part(text, at)
 }
 
 pub data Word { start: Size, text: Str }
@@ -68,4 +74,27 @@ pub fn split(text: Str) -> List<Word> {
   found
 }
 
-pub spec fn is_ascii_alphanumeric(byte: u8) -> Bool { byte is 'A'..='Z' | 'a'..='z' | '0'..='9' }
+// An ASCII letter or digit, or an apostrophe or a period between two of those.
+pub spec fn is_ascii_word_part(text: [u8], at: Int) -> Bool {
+  is_alphanumeric_at(text, at)
+    or (text.get(at) is some('\'' | '.')
+      and is_alphanumeric_at(text, at - 1)
+      and is_alphanumeric_at(text, at + 1))
+}
+
+// Any other ASCII character, or a place outside the text. That leaves open only an apostrophe or a
+// period whose neighbors aren't ASCII, and might both be letters.
+pub spec fn is_ascii_word_break(text: [u8], at: Int) -> Bool {
+  is_plainly_no_letter(text, at)
+    and if text.get(at) is some('\'' | '.') {
+      is_plainly_no_letter(text, at - 1) or is_plainly_no_letter(text, at + 1)
+    }
+}
+
+spec fn is_alphanumeric_at(text: [u8], at: Int) -> Bool {
+  text.get(at) is some('A'..='Z' | 'a'..='z' | '0'..='9')
+}
+
+spec fn is_plainly_no_letter(text: [u8], at: Int) -> Bool {
+  not is_alphanumeric_at(text, at) and if 0 <= at < text.size { text[at] < 128 }
+}
