@@ -24,7 +24,8 @@
 - An empty draft gives an empty line, and exit code 0.
 - Of two entries that overlap, the one that starts earlier wins, even if it's shorter.
 - Punctuation in an abbreviation doesn't let it touch a word: W/ is found in "W/ HAIL", but not in "W/HAIL".
-- A soft hyphen inside a word doesn't end it. Accents aren't normalized, so the table and the draft have to encode them the same way.
+- Invisible format characters, such as the soft hyphen and the zero-width joiner, are ignored in deciding where a word ends. A zero-width space does end one.
+- Accents aren't normalized, so the table and the draft have to encode them the same way.
 - Once a later expansion has fallen back it stays short, even if an earlier fallback then leaves room for it.
 - An entry whose two forms are the same text is never listed as a fallback.
 - A plain word is still plain with 'S after it, or with S if it has at least three letters.

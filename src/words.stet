@@ -10,16 +10,34 @@ fn is_word_char(char: Char) -> Bool {
 }
 
 // These are part of a word only between two word characters, as in COUNTY'S and U.S. Otherwise an
-// entry for S would be found in both. The last one is the soft hyphen, which can't be seen.
-fn is_joiner(char: Char) -> Bool { char is '\'' | '’' | '.' | '\u{ad}' }
+// entry for S would be found in both.
+fn is_joiner(char: Char) -> Bool { char is '\'' | '’' | '.' }
+
+// Such as the soft hyphen and the zero-width joiner, which have no say in where a word ends. The
+// zero-width space isn't one of them, since it's meant to end a word.
+fn is_invisible(char: Char) -> Bool {
+  Int(char) >= 128 and char != '\u{200b}' and unicode.category(char) is :format
+}
+
+fn from_first_visible(text: Str) -> Str {
+  claim if text.is_empty() or text[0] < 128 { result == text }
+
+  unicode.split_prefix_where(text, is_invisible).1
+}
+
+fn to_last_visible(text: Str) -> Str {
+  claim if text.is_empty() or text[text.size - 1] < 128 { result == text }
+
+  unicode.split_suffix_where(text, is_invisible).0
+}
 
 fn starts_with_word_char(text: Str) -> Bool {
-  var rest = text
+  var rest = from_first_visible(text)
   rest.next_char() is some(char) and is_word_char(char)
 }
 
 fn ends_with_word_char(text: Str) -> Bool {
-  var rest = text
+  var rest = to_last_visible(text)
   rest.next_back() is some(char) and is_word_char(char)
 }
 
@@ -35,7 +53,7 @@ pub fn is_clear_before(text: Str, at: Int) -> Bool {
   claim if 0 <= at <= text.size and is_ascii_word_break(text, at - 1) { result }
 
   if not text.is_boundary(at) { return false }
-  var before = text[..at]
+  var before = to_last_visible(text[..at])
   char = before.next_back() else return true
   not is_in_word(before, char, text[at..])
 }
@@ -47,7 +65,7 @@ pub fn is_clear_after(text: Str, at: Int) -> Bool {
   claim if 0 <= at <= text.size and is_ascii_word_break(text, at) { result }
 
   if not text.is_boundary(at) { return false }
-  var after = text[at..]
+  var after = from_first_visible(text[at..])
   char = after.next_char() else return true
   not is_in_word(text[..at], char, after)
 }
@@ -62,15 +80,22 @@ pub data Word { start: Size, text: Str }
 
 // Returns the text's words, in order.
 pub fn split(text: Str) -> List<Word> {
-  var found = List<Word>(), start = 0
+  // `start..end` is the word that's being read, and is empty between words.
+  var found = List<Word>(), start = 0, end = 0
   for (at, char) in unicode.char_indices(text) {
+    if is_invisible(char) { continue }
+
     next = at + char.utf8_size()
-    if is_in_word(text[..at], char, text[next..]) { continue }
-    if start < at { found.push(Word { start, text: text[start..at] }) }
-    start = next
+    if is_in_word(text[..at], char, text[next..]) {
+      if start == end { start = at }
+      end = next
+    } else if start < end {
+      found.push(Word { start, text: text[start..end] })
+      start = end
+    }
   }
 
-  if start < text.size { found.push(Word { start, text: text[start..] }) }
+  if start < end { found.push(Word { start, text: text[start..end] }) }
   found
 }
 

@@ -31,12 +31,23 @@ test "an apostrophe, a period or a soft hyphen inside a word doesn't split it" {
   expect not stands_alone("", "EVAC", "{joiner}UEE")
 }
 
+test "invisible characters neither end a word nor carry it on" {
+  unseen = each("\u{ad}", "\u{ad}\u{ad}", "\u{200c}", "\u{200d}", "\u{2060}", "\u{200e}\u{feff}")
+  expect not stands_alone("", "EVAC", "{unseen}UEE")
+  expect not stands_alone("MED{unseen}", "EVAC", "")
+  expect not stands_alone("", "CNTY", "{unseen}'{unseen}S")
+  expect not stands_alone("CNTY{unseen}'{unseen}", "S", "")
+  expect stands_alone("GO {unseen}", "EVAC", "{unseen} NOW")
+  expect split("{unseen}EVAC{unseen}UEE{unseen} {unseen}").map(word => word.text)
+    == ["EVAC{unseen}UEE"]
+}
+
 test "every character in Unicode is part of a word, or isn't, as its category says" {
   for code in 0..=0x10ffff {
     char = Char.of(u32(code)) else continue
     label = unicode.category(char).label
     is_part = label[0] is 'L' | 'M' or label == "Nd"
-    is_part_inside = is_part or char is '\'' | '’' | '.' | '\u{ad}'
+    is_part_inside = is_part or char is '\'' | '’' | '.' or (label == "Cf" and code != 0x200b)
     text = "{char}A{char}A{char}"
     size = char.utf8_size()
 
@@ -61,6 +72,23 @@ test "a text splits into its words" {
 
 test "each word that's split off is a whole word" (text: Text) {
   for word in split(text) {
+    expect is_clear_before(text, word.start) and is_clear_after(text, word.start + word.text.size)
+  }
+}
+
+// Random text seldom has a joiner between two letters, so this tries every short mix.
+test "splitting finds the same word edges as the search does" {
+  var text = ""
+  for _ in 0..4 { text.add(each("A", "É", "'", " ", "\u{ad}")) }
+  found = split(text)
+  for (at, char) in unicode.char_indices(text) {
+    if char == '\u{ad}' { continue }
+    is_inside = found.any(word => word.start <= at < word.start + word.text.size)
+    expect is_clear_after(text, at) == not is_inside
+    expect is_clear_before(text, at + char.utf8_size()) == not is_inside
+  }
+
+  for word in found {
     expect is_clear_before(text, word.start) and is_clear_after(text, word.start + word.text.size)
   }
 }
