@@ -28,5 +28,6 @@
 - Accents aren't normalized, so the table and the draft have to encode them the same way.
 - Once a later expansion has fallen back it stays short, even if an earlier fallback then leaves room for it.
 - An entry whose two forms are the same text is never listed as a fallback.
-- A plain word is still plain with 'S after it, or with S if it has at least three letters.
+- A plain word is still plain with 'S after it, or with S if it has at least three letters and that doesn't make it a word of an abbreviation.
+- Only an ASCII word is listed for having no vowel.
 - A table is refused if it repeats an abbreviation, or if one of a row's three cells is blank or has a control character. Cells are trimmed, column names may be in any case and order, and other columns and empty rows are ignored.

@@ -9,7 +9,7 @@ import ./words { Word }
 const common_words: Str = embed "plain_words.txt"
 
 // These may follow a number with no space, as in 5TH and 9PM.
-const number_endings: List<Text> = ["ST", "ND", "RD", "TH", "AM", "PM"]
+const number_endings: List<Text> = ["ST", "ND", "RD", "TH", "AM", "PM", "A.M", "P.M"]
 
 // Both sets are in capitals. `plain` has the common words and the words of the full forms, and
 // `abbreviated` has the words of the abbreviations.
@@ -36,14 +36,18 @@ fn Vocabulary.is_shorthand(self, word: Str) -> Bool {
   if @abbreviated.has(key) { return true }
 
   // A shorter stem would pass INS or ORS as a plural.
-  if key.strip_suffix("S") is some(stem) and stem.size >= 3 and @plain.has(stem) { return false }
+  if key.strip_suffix("S") is some(stem) and @plain.has(stem) and letter_count(stem) >= 3 {
+    return false
+  }
+
   is_all_capitals(word) or has_no_vowel(key)
 }
 
+fn letter_count(word: Str) -> Int { word.char_list().count(unicode.is_letter) }
+
 fn is_number(key: Str) -> Bool {
   ending = key[key.skip(0, ascii_set("0123456789."))..]
-  not key.char_list().any(unicode.is_letter)
-    or (ending.size < key.size and number_endings.has(ending))
+  letter_count(key) == 0 or (ending.size < key.size and number_endings.has(ending))
 }
 
 fn is_all_capitals(word: Str) -> Bool {

@@ -5,12 +5,20 @@ const desk_table = """
   PLK,Polk County,POLK
   AMES,AMES,AMES
   OR,OREGON,ORE
+  EL,ÉL,ÉL
+  ACTS,ACTIVITIES,ACTS
   """
 
 fn listed(draft: Str) -> Text {
   entries = glossary.parse(desk_table)
   unrecognized(draft, entries, search.find_hits(draft, entries)).map(word => word.text).join(" ")
 }
+
+const alphabet = "ABCDEFGHIJKLMNOPQRSTUVWXYZ"
+
+const no_table: Vocabulary = Vocabulary([])
+
+fn is_listed_alone(word: Str) -> Bool { no_table.is_shorthand(word) }
 
 test "a word in capitals is listed each time, unless it's expanded or plain" {
   expect listed("SVR TSTM WRNG FOR N AREA, EVAC NOW. WRNG!") == "WRNG N WRNG"
@@ -37,4 +45,40 @@ test "a plain word isn't listed just because an abbreviation is spelled like it"
 
 test "numbers, ordinals and times aren't shorthand, but units are" {
   expect listed("9 1.75 5TH 2nd 9PM 9:30 P.M. 60MPH 2IN I80 ST") == "60MPH 2IN I80 ST"
+}
+
+test "the plural of a plain word is plain, if that word has three letters" {
+  expect listed("CARS PETS DAMS ROADS POLKS") == ""
+  expect listed("INS ORS ÉLS A.MS CARSS CNTYS") == "INS ORS ÉLS A.MS CARSS CNTYS"
+}
+
+test "an abbreviation in the wrong case is listed even if it could be a plural" {
+  expect listed("acts") == "acts"
+}
+
+test "a possessive is as plain as its word, however short" {
+  expect listed("IT'S HE’S Polk's it's CNTY'S nws’s") == "CNTY'S nws’s"
+}
+
+test "of all two letters after a number, only those of an ordinal or a time pass" {
+  var passed = List<Text>()
+  for first in alphabet.chars {
+    for second in alphabet.chars {
+      if not is_listed_alone("10{first}{second}") { passed.push("{first}{second}") }
+    }
+  }
+
+  expect passed == ["AM", "ND", "PM", "RD", "ST", "TH"]
+  expect listed("1ST 3RD 9AM 9am 9A.M. 9:30p.m. 1.5TH 10FT 10ft 9STS X9TH TH")
+    == "10FT 10ft 9STS X9TH TH"
+}
+
+test "of all letters, only the five vowels make a word with small letters pass" {
+  passed = alphabet.char_list().filter(letter => not is_listed_alone("zz{letter}z"))
+  expect passed == ['A', 'E', 'I', 'O', 'U']
+  expect listed("Smith trust Lynn") == "Lynn"
+}
+
+test "no common word is listed, in capitals or in small letters" {
+  expect listed(common_words) == "" and listed(common_words.lower_ascii()) == ""
 }
