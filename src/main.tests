@@ -1,6 +1,6 @@
 // These tests run the real main on a simulated machine.
 import server/scenarios { CommandResult, run_command, start_command, write_file }
-import ./model { Row, Separator, Spelling }
+import ./model { Row, Separator, Spelling, Term }
 
 const desk_table = """
   abbreviation,full,short
@@ -119,23 +119,54 @@ test "a crawl that can't be written isn't a success" with scenarios {
 // The budget is drawn near the crawl's own length, since that's where the choice of forms matters.
 type Squeeze = Int where -2 <= it <= 12
 
-test "matches a plain model" (
-  drawn: List<Row>,
-  parts: List<(Spelling, Separator)>,
-  squeeze: Squeeze,
-) with scenarios {
+fn compare_with_model(drawn: [Row], typed: Str, squeeze: Squeeze) {
   var rows = List<Row>(), csv_text = "abbreviation,full,short\n"
   for row in drawn {
     if rows.any(earlier => earlier.abbreviation == row.abbreviation) { continue }
     rows.push(row)
-    csv_text.add("{row.abbreviation.text},{row.full.text},{row.short.text}\n")
+    csv_text.add("{row.abbreviation},{row.full},{row.short}\n")
   }
 
-  typed = parts.map(part => "{part.0.text}{part.1.text}").join("")
   unlimited = model.expected(typed.trim(), rows, Int.max_value())
   budget = max(unlimited.stdout.char_count() - squeeze, 0)
   with_tool(() => {
     write_file("desk.csv", csv_text)
     expect expand(typed, budget) == model.expected(typed.trim(), rows, budget)
   })
+}
+
+test "matches a plain model" (
+  drawn: List<(Spelling, Spelling, Spelling)>,
+  parts: List<(Spelling, Separator)>,
+  squeeze: Squeeze,
+) with scenarios {
+  rows = drawn.map(row => Row { abbreviation: row.0.text, full: row.1.text, short: row.2.text })
+  compare_with_model(rows, parts.map(part => "{part.0.text}{part.1.text}").join(""), squeeze)
+}
+
+test "matches a plain model on words in any case" (
+  drawn: List<(Term, Term, Term)>,
+  terms: List<Term>,
+  squeeze: Squeeze,
+) with scenarios {
+  rows = drawn.map(row => {
+    Row { abbreviation: row.0.spelled(), full: row.1.spelled(), short: row.2.spelled() }
+  })
+
+  compare_with_model(rows, terms.map(term => term.spelled()).join(" "), squeeze)
+}
+
+test "matches a plain model on every word that can be drawn" with scenarios {
+  var terms = List<Text>()
+  for stem in model.Stem.all {
+    for ending in model.Ending.all {
+      for casing in model.Casing.all { terms.push(Term { stem, ending, casing }.spelled()) }
+    }
+  }
+
+  rows = [
+    Row { abbreviation: "EVAC", full: "Él Polk's", short: "GO" },
+    Row { abbreviation: "WINDS ROAD", full: "X", short: "X" },
+  ]
+  compare_with_model(rows[..each(0..=2)], terms.join(" "), 0)
 }

@@ -1,4 +1,5 @@
 // A slow, plain version of the whole command, which calls none of the program's code.
+import unicode
 import server/scenarios { CommandResult }
 
 // So few spellings that entries often nest, overlap, and appear in each other's forms.
@@ -21,16 +22,56 @@ pub table Separator | text: Str {
   quote             | "'"
 }
 
-pub data Row { abbreviation: Spelling, full: Spelling, short: Spelling }
+// Words as a desk might type them, on both sides of each part of the shorthand rule.
+pub data Term { stem: Stem, ending: Ending, casing: Casing }
+
+pub type Stem = car | it | road | cnty | brdg | bus | wind | evac | polk | nine | el
+
+pub table Ending | text: Str {
+  nothing        | ""
+  plural         | "S"
+  possessive     | "'S"
+  curly          | "’S"
+  ordinal        | "RD"
+  time           | "A.M."
+  unit           | "FT"
+  vowel          | "U"
+}
+
+pub type Casing = capitals | small | capital_first
+
+pub fn Term.spelled(self) -> Text {
+  stem = match @stem {
+    :nine => "9"
+    :el => "él"
+    else => @stem.name
+  }
+
+  chars = unicode.lower("{stem}{@ending.text}").char_list()
+  match @casing {
+    :capitals => unicode.upper(text_of(chars))
+    :small => text_of(chars)
+    :capital_first => unicode.upper(text_of(chars[..1])) + text_of(chars[1..])
+  }
+}
+
+pub data Row { abbreviation: Text, full: Text, short: Text }
 
 // The row that's expanded, and the index of its first character in the draft.
 type Use { at: Int, row: Row }
 
-fn is_letter(chars: [Char], at: Int) -> Bool { chars.get(at) is some('X' | 'É') }
+// The model knows only ASCII and the few other characters that are drawn.
+fn is_letter(char: Char) -> Bool { char is 'A'..='Z' | 'a'..='z' | 'É' | 'é' }
+
+fn is_letter_or_digit(chars: [Char], at: Int) -> Bool {
+  chars.get(at) is some(char) and (is_letter(char) or char is '0'..='9')
+}
 
 fn is_in_word(chars: [Char], at: Int) -> Bool {
-  is_letter(chars, at)
-    or (chars.get(at) is some('\'') and is_letter(chars, at - 1) and is_letter(chars, at + 1))
+  is_letter_or_digit(chars, at)
+    or (chars.get(at) is some('\'' | '’' | '.')
+      and is_letter_or_digit(chars, at - 1)
+      and is_letter_or_digit(chars, at + 1))
 }
 
 fn stands_at(chars: [Char], at: Int, word: Str) -> Bool {
@@ -44,10 +85,10 @@ fn stands_at(chars: [Char], at: Int, word: Str) -> Bool {
 fn find_uses(chars: [Char], rows: [Row]) -> List<Use> {
   var found = List<Use>(), at = 0
   while at < chars.size {
-    standing = rows.filter(row => stands_at(chars, at, row.abbreviation.text))
-    if standing.max_by(row => row.abbreviation.text.size) is some(row) {
+    standing = rows.filter(row => stands_at(chars, at, row.abbreviation))
+    if standing.max_by(row => row.abbreviation.size) is some(row) {
       found.push(Use { at, row })
-      at += row.abbreviation.text.char_count()
+      at += row.abbreviation.char_count()
     } else {
       at += 1
     }
@@ -62,8 +103,8 @@ fn written(chars: [Char], found: [Use], is_short: [Bool]) -> Text {
   var text = "", at = 0
   for index, use in found {
     text.add(text_of(chars[at..use.at]))
-    text.add(if is_short[index] { use.row.short.text } else { use.row.full.text })
-    at = use.at + use.row.abbreviation.text.char_count()
+    text.add(if is_short[index] { use.row.short } else { use.row.full })
+    at = use.at + use.row.abbreviation.char_count()
   }
 
   text + text_of(chars[at..])
@@ -74,7 +115,7 @@ fn choose(chars: [Char], found: [Use], budget: Int) -> List<Bool> {
   var is_short = List.filled(found.size, false)
   for index, use in reverse found {
     if written(chars, found, is_short).char_count() <= budget { break }
-    is_short[index] = use.row.short.text.char_count() < use.row.full.text.char_count()
+    is_short[index] = use.row.short.char_count() < use.row.full.char_count()
   }
 
   if written(chars, found, is_short).char_count() <= budget { return is_short }
@@ -93,6 +134,39 @@ fn words_of(chars: [Char]) -> List<(Int, Text)> {
   found
 }
 
+const common_words: Str = embed "plain_words.txt"
+
+fn without_possessive(word: Str) -> Text {
+  chars = unicode.upper(word).char_list().map(char => if char == '’' { Char('\'') } else { char })
+  text_of(if chars is [.., '\'', 'S'] { chars[..chars.size - 2] } else { chars[..] })
+}
+
+fn has_word(text: Str, spelling: Str) -> Bool {
+  words_of(text.char_list()).any(word => without_possessive(word.1) == spelling)
+}
+
+fn is_plain(spelling: Str, rows: [Row]) -> Bool {
+  common_words.words().has(spelling) or rows.any(row => has_word(row.full, spelling))
+}
+
+// The rule in README.md and NOTES.md.
+fn is_shorthand(word: Str, rows: [Row]) -> Bool {
+  spelling = without_possessive(word)
+  chars = spelling.char_list()
+  first_letter = chars.find_where(is_letter) else return false
+  is_ordinal_or_time = first_letter > 0
+    and chars[..first_letter].all(char => char is '0'..='9' | '.')
+    and text_of(chars[first_letter..]) is "ST" | "ND" | "RD" | "TH" | "AM" | "PM" | "A.M" | "P.M"
+  if is_ordinal_or_time or is_plain(spelling, rows) { return false }
+
+  is_plural = chars is [.., 'S']
+    and chars.count(is_letter) > 3
+    and is_plain(text_of(chars[..chars.size - 1]), rows)
+  has_vowel = chars.any(char => char is 'A' | 'E' | 'I' | 'O' | 'U' | 'É')
+  rows.any(row => has_word(row.abbreviation, spelling))
+    or (not is_plural and (word == unicode.upper(word) or not has_vowel))
+}
+
 pub fn expected(draft: Str, rows: [Row], budget: Int) -> CommandResult {
   chars = draft.char_list()
   found = find_uses(chars, rows)
@@ -102,16 +176,14 @@ pub fn expected(draft: Str, rows: [Row], budget: Int) -> CommandResult {
   var stderr = ""
   for index, use in found {
     if is_short[index] and use.row.short != use.row.full {
-      stderr.add("fallback at character {use.at + 1}: {use.row.abbreviation.text} is written as ")
-      stderr.add("\"{use.row.short.text}\", not \"{use.row.full.text}\"\n")
+      stderr.add("fallback at character {use.at + 1}: {use.row.abbreviation} is written as ")
+      stderr.add("\"{use.row.short}\", not \"{use.row.full}\"\n")
     }
   }
 
-  // Every word here is in capitals, and none is a common one.
-  plain = rows.flat_map(row => words_of(row.full.text.char_list()).map(word => word.1))
   for (at, word) in words_of(chars) {
-    was_expanded = found.any(use => use.at <= at < use.at + use.row.abbreviation.text.char_count())
-    if not was_expanded and not plain.has(word) {
+    was_expanded = found.any(use => use.at <= at < use.at + use.row.abbreviation.char_count())
+    if not was_expanded and is_shorthand(word, rows) {
       stderr.add("unrecognized at character {at + 1}: {word}\n")
     }
   }
