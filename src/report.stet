@@ -15,6 +15,8 @@ pub fn lines(
   fitted: Crawl,
   max_chars: Size,
 ) -> List<Text> {
+  proved require search.are_in_order(draft, hits)
+
   unrecognized = shorthand.unrecognized(draft, entries, hits)
     .map(word => Notice { start: word.start, kind: "unrecognized", message: word.text })
   var report = with_positions(draft, fallbacks(hits, fitted)) + with_positions(draft, unrecognized)

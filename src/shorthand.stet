@@ -58,15 +58,44 @@ fn is_all_capitals(word: Str) -> Bool {
 // Y doesn't count, or Hwy and Cnty would pass.
 fn has_no_vowel(key: Str) -> Bool { key.is_ascii() and key.find_in(ascii_set("AEIOU")) is none }
 
+spec fn is_in_a_hit(hits: [Hit], at: Int) -> Bool {
+  any hit in hits { hit.start <= at < hit.end }
+}
+
+spec fn left_over(found: [Word], vocabulary: Vocabulary, hits: [Hit]) -> [Word] {
+  found.filter(word => not is_in_a_hit(hits, word.start) and vocabulary.is_shorthand(word.text))
+}
+
 // Returns those words in the draft's order. `hits` are the draft's own, as `find_hits` gives them.
 pub fn unrecognized(draft: Str, entries: [Entry], hits: [Hit]) -> List<Word> {
   from draft
+  proved require search.are_in_order(draft, hits)
+
+  // Every word that looks like shorthand and wasn't expanded is listed once, and no other is.
+  claim result == left_over(words.split(draft), Vocabulary(entries), hits)
 
   vocabulary = Vocabulary(entries)
   var found = List<Word>(), next_hit = 0
-  for word in words.split(draft) {
-    while next_hit < hits.size and hits[next_hit].end <= word.start { next_hit += 1 }
+  drafted = words.split(draft)
+  prove every later in 0..hits.size {
+    every earlier in 0..later { hits[earlier].end <= hits[later].start }
+  }
+
+  for index, word in drafted {
+    invariant found == left_over(drafted[..index], vocabulary, hits)
+    invariant 0 <= next_hit <= hits.size
+    invariant every passed in 0..next_hit {
+      index > 0 and hits[passed].end <= drafted[index - 1].start
+    }
+
+    while next_hit < hits.size and hits[next_hit].end <= word.start {
+      invariant every passed in 0..next_hit { hits[passed].end <= word.start }
+
+      next_hit += 1
+    }
+
     was_expanded = next_hit < hits.size and hits[next_hit].start <= word.start
+    prove was_expanded == is_in_a_hit(hits, word.start)
     if not was_expanded and vocabulary.is_shorthand(word.text) { found.push(word) }
   }
 

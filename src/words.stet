@@ -80,13 +80,40 @@ pub data Word { start: Size, text: Str }
 
 // Returns the text's words, in order.
 pub fn split(text: Str) -> List<Word> {
+  claim every word in result {
+    word.text.size > 0 and appears_at(text, word.text, word.start)
+  }
+
+  claim are_apart(result)
+
+  // No ASCII letter or digit is left out, and no word runs on over a break.
+  claim every at in 0..text.size {
+    if is_ascii_word_part(text, at) { is_covered(result, at) }
+  }
+
+  claim every word in result { has_no_break(text, word.start, word.start + word.text.size) }
+
   // `start..end` is the word that's being read, and is empty between words.
-  var found = List<Word>(), start = 0, end = 0
-  for (at, char) in unicode.char_indices(text) {
+  var found = List<Word>(), start = 0, end = 0, next = 0, rest = text
+  while rest.next_char() is some(char) {
+    invariant 0 <= start <= end <= next <= text.size and rest == text.bytes[next..]
+    invariant are_apart(found)
+    invariant if found.last() is some(last) {
+      last.start + last.text.size < if start < end { start } else { next }
+    }
+
+    invariant every done in 0..next {
+      if is_ascii_word_part(text, done) { is_covered(found, done) or start <= done < end }
+    }
+
+    invariant every word in found { has_no_break(text, word.start, word.start + word.text.size) }
+    invariant if start < end { has_no_break(text, start, next) }
+
+    at = next
+    next = text.size - rest.size
     if is_invisible(char) { continue }
 
-    next = at + char.utf8_size()
-    if is_in_word(text[..at], char, text[next..]) {
+    if is_in_word(text[..at], char, rest) {
       if start == end { start = at }
       end = next
     } else if start < end {
@@ -97,6 +124,21 @@ pub fn split(text: Str) -> List<Word> {
 
   if start < end { found.push(Word { start, text: text[start..end] }) }
   found
+}
+
+// Each word ends before the next one starts.
+pub spec fn are_apart(found: [Word]) -> Bool {
+  every index in 1..found.size {
+    found[index - 1].start + found[index - 1].text.size < found[index].start
+  }
+}
+
+spec fn is_covered(found: [Word], at: Int) -> Bool {
+  any word in found { word.start <= at < word.start + word.text.size }
+}
+
+spec fn has_no_break(text: [u8], start: Int, end: Int) -> Bool {
+  every at in start..end { not is_ascii_word_break(text, at) }
 }
 
 // An ASCII letter or digit, or an apostrophe or a period between two of those.
