@@ -1,4 +1,5 @@
 // Tells the desk what to look at before the crawl airs.
+import ./budget { Form }
 import ./crawl { Crawl }
 import ./glossary { Entry }
 import ./search { Hit }
@@ -6,6 +7,34 @@ import ./shorthand
 
 // Something to say about the place in the draft that begins at the byte offset `start`.
 type Notice { start: Size, kind: Str, message: Text }
+
+// A line about the character at the byte offset `start`. Characters count from 1.
+spec fn line_at(draft: [u8], start: Int, kind: [u8], message: [u8]) -> [u8] {
+  position = draft[..min(max(start, 0), draft.size)].char_count() + 1
+  kind + " at character " + signed_decimal(position) + ": " + message
+}
+
+// A line for each of the first `count` hits that aired as something other than its full form.
+spec fn fallback_lines(draft: [u8], hits: [Hit], forms: [Form], count: Int) -> [[u8]] {
+  if not (0 < count <= min(hits.size, forms.size)) { return [] }
+  earlier = fallback_lines(draft, hits, forms, count - 1)
+  Hit { start, entry, .. } = hits[count - 1]
+  if forms[count - 1] is :full or entry.short == entry.full { return earlier }
+  message = "{entry.abbreviation} is written as \"{entry.short}\", not \"{entry.full}\""
+  earlier + [line_at(draft, start, "fallback", message)]
+}
+
+spec fn overrun_lines(overrun: Int, max_chars: Int) -> [[u8]] {
+  if overrun == 1 {
+    return ["overrun: 1 character over the budget of {max_chars}"]
+  }
+
+  if overrun > 1 {
+    ["overrun: {overrun} characters over the budget of {max_chars}"]
+  } else {
+    []
+  }
+}
 
 // Returns a line for each fallback, then for each unrecognized word, and then for any overrun.
 pub fn lines(
@@ -15,7 +44,12 @@ pub fn lines(
   fitted: Crawl,
   max_chars: Size,
 ) -> List<Text> {
-  proved require search.are_in_order(draft, hits)
+  proved require search.are_in_order(draft, hits), fitted.forms.size == hits.size
+  claim result
+    == fallback_lines(draft, hits, fitted.forms, hits.size)
+      + shorthand.unrecognized(draft, entries, hits)
+        .map(word => line_at(draft, word.start, "unrecognized", word.text))
+      + overrun_lines(fitted.overrun, max_chars)
 
   unrecognized = shorthand.unrecognized(draft, entries, hits)
     .map(word => Notice { start: word.start, kind: "unrecognized", message: word.text })
@@ -28,9 +62,21 @@ pub fn lines(
   report
 }
 
+spec fn notice_lines(draft: [u8], notices: [Notice]) -> [[u8]] {
+  notices.map(notice => line_at(draft, notice.start, notice.kind, notice.message))
+}
+
 fn fallbacks(hits: [Hit], fitted: Crawl) -> List<Notice> {
+  claim every draft: Text {
+    notice_lines(draft, result) == fallback_lines(draft, hits, fitted.forms, hits.size)
+  }
+
   var notices = List<Notice>()
   for index, hit in hits {
+    invariant every draft: Text {
+      notice_lines(draft, notices) == fallback_lines(draft, hits, fitted.forms, index)
+    }
+
     entry = hit.entry
     if fitted.forms[index] is :short and entry.short != entry.full {
       message = "{entry.abbreviation} is written as \"{entry.short}\", not \"{entry.full}\""
@@ -43,9 +89,15 @@ fn fallbacks(hits: [Hit], fitted: Crawl) -> List<Notice> {
 
 // The notices have to be in order, so that the draft's characters are counted only once.
 fn with_positions(draft: Str, notices: [Notice]) -> List<Text> {
+  claim result == notice_lines(draft, notices)
+
   var report = List<Text>(), at = 0, position = 1
-  for notice in notices {
+  for index, notice in notices {
+    invariant 0 <= at <= draft.size and position == draft.bytes[..at].char_count() + 1
+    invariant report == notice_lines(draft, notices[..index])
+
     position += draft[at..notice.start].char_count()
+    prove draft.bytes[..notice.start] == draft.bytes[..at] + draft.bytes[at..notice.start]
     at = notice.start
     report.push("{notice.kind} at character {position}: {notice.message}")
   }
