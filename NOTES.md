@@ -20,6 +20,7 @@
 ## Other rules
 
 - A draft is one crawl. Its lines are trimmed and joined with one space, and blank lines are dropped. Everything inside a line is kept, including repeated spaces and tabs.
+- A line ends at LF, CR, a vertical tab, a form feed, U+0085, U+2028 or U+2029.
 - Positions in the report count characters from 1 in that joined draft. The line ending after the output doesn't count against the budget.
 - An empty draft gives an empty line, and exit code 0.
 - Of two entries that overlap, the one that starts earlier wins, even if it's shorter.

@@ -1,13 +1,80 @@
 // Turns what the operator typed into the single line that a crawl is.
-import unicode
+part proofs/draft
+
+// Every character that Unicode says must end a line. Old Mac files end theirs with a lone CR, and
+// text that's pasted from a word processor may use a vertical tab or U+2028.
+pub fn is_line_break(char: Char) -> Bool {
+  char is '\n'..='\r' | '\u{85}' | '\u{2028}' | '\u{2029}'
+}
+
+pub spec fn is_one_line(codes: [Int]) -> Bool {
+  every code in codes { code is not 0x0a..=0x0d | 0x85 | 0x2028 | 0x2029 }
+}
+
+// Unicode's White_Space characters.
+spec fn is_white(code: Int) -> Bool {
+  code is 0x09..=0x0d | 0x20 | 0x85 | 0xa0 | 0x1680 | 0x2000..=0x200a | 0x2028 | 0x2029 | 0x202f
+    | 0x205f | 0x3000
+}
+
+spec fn ends_in_word(codes: [Int]) -> Bool { codes.last() is some(code) and not is_white(code) }
+
+// The runs of characters that white space sets apart.
+pub spec fn words_of(codes: [Int]) -> [[Int]] {
+  code = codes.last() else return []
+  before = codes[..codes.size - 1]
+  found = words_of(before)
+  if is_white(code) { return found }
+  if ends_in_word(before) and found.last() is some(word) {
+    found[..found.size - 1] + [word + [code]]
+  } else {
+    found + [[code]]
+  }
+}
 
 // Joins the lines with one space each, so that an entry is found across a line break, and so that
 // a file's last line ending doesn't count against the budget.
 pub fn as_one_line(typed: Str) -> Text {
-  typed.lines().map(line => unicode.trim(line)).filter(line => not line.is_empty()).join(" ")
-}
+  claim is_one_line(utf8_chars(result))
 
-test "lines are joined, and the spacing inside a line is kept" {
-  expect as_one_line("\u{feff} SVR \r\n\r\n  TSTM  ***  WRNG\n") == "SVR TSTM  ***  WRNG"
-  expect as_one_line(each("", "\n", " \n\t")) == ""
+  // No word is lost, added, changed, split or run into the next.
+  claim words_of(utf8_chars(result)) == words_of(utf8_chars(typed.trim_prefix("\u{feff}")))
+
+  // `gap` is what goes between the last word and the next. It's one space once it has had a break.
+  var joined = "", gap = "", has_break = false
+  text = typed.trim_prefix("\u{feff}")
+  spec var done: List<Int> = []
+  for char in text.chars {
+    invariant done + utf8_chars(_rest) == utf8_chars(text)
+    invariant is_one_line(utf8_chars(joined)) and is_one_line(utf8_chars(gap))
+    invariant words_of(utf8_chars(joined)) == words_of(done)
+    invariant every code in utf8_chars(gap) { is_white(code) }
+    invariant if has_break { not gap.is_empty() }
+    invariant ends_in_word(done) == (gap.is_empty() and not joined.is_empty())
+    invariant joined.is_empty() or ends_in_word(utf8_chars(joined))
+
+    proof one_more(done, Int(char))
+    if is_line_break(char) {
+      gap = " "
+      has_break = true
+    } else if char.is_space() {
+      if not has_break { gap.push_char(char) }
+    } else {
+      spec before = utf8_chars(joined)
+      proof utf8_chars_join(joined, gap)
+      proof after_gap(before, utf8_chars(gap))
+      if not joined.is_empty() { joined.add(gap) }
+      spec spaced = utf8_chars(joined)
+      prove words_of(spaced) == words_of(done) and ends_in_word(spaced) == ends_in_word(done)
+      joined.push_char(char)
+      prove utf8_chars(joined) == spaced + [Int(char)]
+      proof one_more(spaced, Int(char))
+      gap.clear()
+      has_break = false
+    }
+
+    spec done = done + [Int(char)]
+  }
+
+  joined
 }

@@ -1,0 +1,18 @@
+import unicode
+
+test "lines are joined, and the spacing inside a line is kept" {
+  expect as_one_line("\u{feff} SVR \r\n\r\n  TSTM  ***  WRNG\n") == "SVR TSTM  ***  WRNG"
+  expect as_one_line(each("", "\n", " \n\t")) == ""
+}
+
+test "every kind of line break becomes one space" {
+  line_break = each("\n", "\r\n", "\r", "\u{b}", "\u{c}", "\u{85}", "\u{2028}", "\u{2029}")
+  expect as_one_line("SVR{line_break}TSTM {line_break} WRNG{line_break}") == "SVR TSTM WRNG"
+}
+
+test "each short draft comes out as its lines, trimmed and joined" {
+  var typed = ""
+  for _ in 0..5 { typed.add(each("É", " ", "\t", "\u{a0}", "\n")) }
+  lines = typed.lines().map(line => unicode.trim(line))
+  expect as_one_line(typed) == lines.filter(line => not line.is_empty()).join(" ")
+}
