@@ -31,4 +31,4 @@
 - An entry whose two forms are the same text is never listed as a fallback.
 - A plain word is still plain with 'S after it, or with S if it has at least three letters and that doesn't make it a word of an abbreviation.
 - Only an ASCII word is listed for having no vowel.
-- A table is refused if it repeats an abbreviation, or if one of a row's three cells is blank or has a control character. Cells are trimmed, column names may be in any case and order, and other columns and empty rows are ignored.
+- A table is refused if it repeats an abbreviation, or if one of a row's three cells is blank or has a line break or a control character. Cells are trimmed, column names may be in any case and order, and other columns and empty rows are ignored.

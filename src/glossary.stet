@@ -1,6 +1,7 @@
 // The desk's table of abbreviations, which is read from CSV.
 import csv
 import unicode
+import ./draft
 
 pub data Entry { abbreviation: Text, full: Text, short: Text }
 
@@ -26,8 +27,22 @@ pub fn TableError.message(self) -> Text {
 
 const columns: List<Text> = ["abbreviation", "full", "short"]
 
-// Returns the table's entries in order. No two have the same abbreviation, and no cell is blank.
+spec fn is_good_cell(cell: [u8]) -> Bool { cell.size > 0 and draft.is_one_line(utf8_chars(cell)) }
+
+// No cell is empty or has a line break, and no two entries have the same abbreviation.
+pub spec fn is_good_table(entries: [Entry]) -> Bool {
+  every index, entry in entries {
+    is_good_cell(entry.abbreviation)
+      and is_good_cell(entry.full)
+      and is_good_cell(entry.short)
+      and every earlier in 0..index { entries[earlier].abbreviation != entry.abbreviation }
+  }
+}
+
+// Returns the table's entries in order.
 pub fn parse(text: Str) -> List<Entry> {
+  claim if succeeds { is_good_table(result) }
+
   read_entries(text) catch csv.ParseError(reason) { fail TableError.bad_csv("{reason}") }
 }
 
@@ -40,6 +55,9 @@ fn read_entries(text: Str) -> List<Entry> {
 
   var entries = List<Entry>(), first_lines = Map<Text, Int>()
   while rows.next() {
+    invariant is_good_table(entries)
+    invariant every entry in entries { first_lines.has(entry.abbreviation) }
+
     // A spreadsheet saves an empty row as a line of commas.
     if rows.row.all(cell => unicode.trim(cell).is_empty()) { continue }
 
@@ -60,8 +78,13 @@ fn read_entries(text: Str) -> List<Entry> {
 }
 
 fn read_cell(rows: csv.Reader, column: Str) -> Text {
+  claim if succeeds { is_good_cell(result) }
+
   cell = unicode.trim(rows.get(column) else panic("every row has each of the header's columns"))
   if cell.is_empty() { fail TableError.blank_cell(rows.line, column) }
-  if cell.has_controls() { fail TableError.control_character(rows.line, column) }
+  if cell.has_controls() or cell.char_list().any(draft.is_line_break) {
+    fail TableError.control_character(rows.line, column)
+  }
+
   cell
 }

@@ -40,6 +40,13 @@ test "a bad row is refused, with its line" {
   expect parse("{header}RTE,\"ROUTE,RT") fails :bad_csv(_)
 }
 
+test "no kind of line break or control character gets into a cell" {
+  char = each("\r", "\t", "\u{b}", "\u{1b}", "\u{85}", "\u{2028}", "\u{2029}")
+  expect parse("{header}\"R{char}TE\",ROUTE,RT") fails :control_character(2, "abbreviation")
+  expect parse("{header}RTE,\"RO{char}UTE\",RT") fails :control_character(2, "full")
+  expect parse("{header}RTE,ROUTE,\"R{char}T\"") fails :control_character(2, "short")
+}
+
 test "a damaged table is read or refused, and never gives a blank cell" (at: u8, byte: Ascii?) {
   var bytes = copy "{header}RTE,ROUTE,RT\nN,\"N, S\",N\n".bytes
   index = Int(at) % bytes.size
