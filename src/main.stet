@@ -27,11 +27,15 @@ Options is cli.Cli {
 type Failure = bad_input(Text) | lost_output(Text)
 
 fn read_table(file: cli.File) -> List<Entry> {
+  claim if succeeds { glossary.is_good_table(result) }
+
   text = io.read_text(file.path()) catch e { fail Failure.bad_input("can't read the table: {e}") }
   glossary.parse(text) catch e { fail Failure.bad_input("bad table: {e.message()}") }
 }
 
 fn read_draft(file: cli.FileOrDash?) -> Text {
+  claim if succeeds { draft.is_one_line(utf8_chars(result)) }
+
   bytes = io.reader_or_stdin(file?.path()).read_all() catch e {
     fail Failure.bad_input("can't read the draft: {e}")
   }
@@ -39,21 +43,32 @@ fn read_draft(file: cli.FileOrDash?) -> Text {
   draft.as_one_line(bytes.utf8() else fail Failure.bad_input("the draft isn't UTF-8"))
 }
 
+fn print_report(lines: [Text]) {
+  // Each line is printed once, and in order.
+  claim before io.print_error(line) { lines.get(io.print_error.calls.size) == line }
+  claim io.print_error.calls.size == lines.size
+
+  for line in lines { io.print_error(line) }
+}
+
 // Returns whether the crawl fits its budget.
 fn run(options: Options) -> Bool {
+  claim if succeeds { has_aired(result) and print_report.calls.size == 1 }
+
   entries = read_table(options.table)
   drafted = read_draft(options.draft)
   hits = search.find_hits(drafted, entries) catch _ {
     fail Failure.bad_input("bad table: it's too large to search")
   }
 
+  prove crawl.are_single_lines(drafted, hits)
   fitted = crawl.fit(drafted, hits, options.budget)
 
   io.write_stdout("{fitted.text}\n") catch e {
     fail Failure.lost_output("the crawl wasn't written in full: {e}")
   }
 
-  for line in report.lines(drafted, entries, hits, fitted, options.budget) { io.print_error(line) }
+  print_report(report.lines(drafted, entries, hits, fitted, options.budget))
 
   fitted.overrun == 0
 }
@@ -63,6 +78,20 @@ fn report_error(exit_code: u8, message: Str) -> u8 {
 }
 
 fn main() -> u8 {
+  // With 0 or 1, the crawl and its report were written, and the code says whether it fits.
+  claim if result < 2 and cli.report never called {
+    has_aired(result == 0) and print_report.calls.size == 1
+  }
+
+  // With 2, an input was refused and no crawl was written.
+  claim before cli.report(_) { cli.read<Options> failed _ and io.write_stdout never called }
+  claim if result == 2 and cli.report never called {
+    io.printed() == "" and (read_table failed _ or read_draft failed _ or search.find_hits failed _)
+  }
+
+  claim (result == 3) == (io.write_stdout failed _)
+  claim result <= 3
+
   options = cli.read<Options>("crawl") catch e { return cli.report(e) }
   fits = run(options) catch failure {
     return match failure {
@@ -72,4 +101,63 @@ fn main() -> u8 {
   }
 
   if fits { 0 } else { 1 }
+}
+
+// These rules tie the steps together, so that each step's claims are about the real input. The
+// search is of the whole draft that the options name, for the entries of the table that they name.
+claim before search.find_hits(drafted, entries) {
+  any cli.read<Options>(_, _, _, _, _) returned options {
+    is_the_draft(options, drafted) and is_the_table(options, entries)
+  }
+}
+
+// Its hits are fitted once, to the budget that was asked for.
+claim before crawl.fit(drafted, hits, max_chars) {
+  crawl.fit never called
+    and (any cli.read<Options>(_, _, _, _, _) returned options { max_chars == options.budget })
+    and any search.find_hits(searched, _) returned found { searched == drafted and found == hits }
+}
+
+// There's one report, and it's about that search and that crawl.
+claim before report.lines(drafted, entries, hits, fitted, max_chars) {
+  report.lines never called
+    and (any search.find_hits(searched, sought) returned found {
+      searched == drafted and sought == entries and found == hits
+    })
+    and any crawl.fit(written, expanded, budget) returned made {
+      written == drafted and expanded == hits and budget == max_chars and made == fitted
+    }
+}
+
+// That's what is printed, and standard error gets nothing else but an error's message.
+claim never uses Log except [print_report, report_error, cli.report]
+
+claim before print_report(printed) {
+  any report.lines(_, _, _, _, _) returned lines { printed == lines }
+}
+
+spec fn is_the_table(options: Options, entries: [Entry]) -> Bool {
+  any io.read_text(path, _) returned text {
+    path == options.table.path()
+      and any glossary.parse(parsed) returned rows { parsed == text and rows == entries }
+  }
+}
+
+spec fn is_the_draft(options: Options, drafted: [u8]) -> Bool {
+  any io.reader_or_stdin(path) returned opened {
+    path == options.draft?.path() and any io.Reader.read_all(input, _) returned bytes {
+      identical(input, opened) and any draft.as_one_line(typed) returned joined {
+        typed.bytes == bytes and joined.bytes == drafted
+      }
+    }
+  }
+}
+
+// Whether standard output has the fitted text, as one line, and nothing else.
+spec fn has_aired(fits: Bool) -> Bool {
+  any crawl.fit(_, _, max_chars) returned fitted {
+    io.printed() == fitted.text.bytes + "\n"
+      and draft.is_one_line(utf8_chars(fitted.text))
+      and fits == (fitted.text.char_count() <= max_chars)
+  }
 }

@@ -35,6 +35,20 @@ test "the draft comes from a file or from standard input" with scenarios {
   })
 }
 
+test "positions count the characters of the joined draft" with scenarios {
+  with_tool(() => {
+    expect expand("\u{feff} ÉVAC?\r\n\r\nEVAC;\rRTE\u{2028}9\n", 17) == CommandResult {
+      stdout: "ÉVAC? LEAVE; RT 9\n",
+      stderr: """
+        fallback at character 7: EVAC is written as "LEAVE", not "EVACUATE"
+        fallback at character 13: RTE is written as "RT", not "ROUTE"
+        unrecognized at character 1: ÉVAC
+
+        """,
+    }
+  })
+}
+
 test "an overrun is reported, and the crawl is still written" with scenarios {
   with_tool(() => {
     expect expand("SVR", 5) == CommandResult {
