@@ -104,7 +104,7 @@ fn write(draft: Str, hits: [Hit], forms: [Form]) -> Text {
 
   var text = "", at = 0
   for index, hit in hits {
-    invariant at == gap_start(hits, index)
+    invariant at == gap_start(hits, index) and draft.is_boundary(at)
     invariant text.bytes == aired_through(draft, hits, forms, index)
     invariant if are_single_lines(draft, hits) { is_one_line(utf8_chars(text)) }
 

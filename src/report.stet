@@ -66,13 +66,31 @@ spec fn notice_lines(draft: [u8], notices: [Notice]) -> [[u8]] {
   notices.map(notice => line_at(draft, notice.start, notice.kind, notice.message))
 }
 
+spec fn are_in_order(draft: [u8], notices: [Notice]) -> Bool {
+  every index, notice in notices {
+    draft.is_boundary(notice.start) and if index > 0 { notices[index - 1].start <= notice.start }
+  }
+}
+
 fn fallbacks(hits: [Hit], fitted: Crawl) -> List<Notice> {
+  proved require fitted.forms.size == hits.size
+  claim every draft: Text {
+    if search.are_in_order(draft, hits) { are_in_order(draft, result) }
+  }
+
   claim every draft: Text {
     notice_lines(draft, result) == fallback_lines(draft, hits, fitted.forms, hits.size)
   }
 
   var notices = List<Notice>()
   for index, hit in hits {
+    invariant every draft: Text {
+      if search.are_in_order(draft, hits) {
+        are_in_order(draft, notices)
+          and if notices.last() is some(last) { last.start <= search.gap_start(hits, index) }
+      }
+    }
+
     invariant every draft: Text {
       notice_lines(draft, notices) == fallback_lines(draft, hits, fitted.forms, index)
     }
@@ -89,11 +107,13 @@ fn fallbacks(hits: [Hit], fitted: Crawl) -> List<Notice> {
 
 // The notices have to be in order, so that the draft's characters are counted only once.
 fn with_positions(draft: Str, notices: [Notice]) -> List<Text> {
+  proved require are_in_order(draft, notices)
   claim result == notice_lines(draft, notices)
 
   var report = List<Text>(), at = 0, position = 1
   for index, notice in notices {
     invariant 0 <= at <= draft.size and position == draft.bytes[..at].char_count() + 1
+    invariant draft.is_boundary(at) and at == if index > 0 { notices[index - 1].start } else { 0 }
     invariant report == notice_lines(draft, notices[..index])
 
     position += draft[at..notice.start].char_count()

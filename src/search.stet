@@ -33,8 +33,13 @@ pub spec fn gap_start(hits: [Hit], index: Int) -> Int {
   if 0 < index <= hits.size { hits[index - 1].end } else { 0 }
 }
 
+// Whether the hits follow each other in the draft, and none cuts a character in two.
 pub spec fn are_in_order(draft: [u8], hits: [Hit]) -> Bool {
-  every index, hit in hits { gap_start(hits, index) <= hit.start <= hit.end <= draft.size }
+  every index, hit in hits {
+    gap_start(hits, index) <= hit.start <= hit.end <= draft.size
+      and draft.is_boundary(hit.start)
+      and draft.is_boundary(hit.end)
+  }
 }
 
 pub spec fn none_starts_in(draft: Str, entries: [Entry], from: Int, to: Int) -> Bool {
@@ -79,11 +84,15 @@ pub fn find_hits(draft: Str, entries: [Entry]) -> List<Hit> {
 }
 
 fn compile(entries: [Entry]) -> Searcher? {
+  // The library refuses these too, but its claims don't say so.
+  if entries.any(entry => entry.abbreviation.is_empty()) { return none }
+
   multi_search.compile(entries.map(entry => entry.abbreviation.bytes), :longest, ignore_case: false)
 }
 
 spec fn is_match(draft: [u8], entries: [Entry], found: Match) -> Bool {
   0 <= found.index < entries.size
+    and found.start < found.end
     and appears_at(draft, entries[found.index].abbreviation, found.start)
     and found.end == found.start + entries[found.index].abbreviation.size
 }

@@ -73,6 +73,7 @@ pub fn unrecognized(draft: Str, entries: [Entry], hits: [Hit]) -> List<Word> {
 
   // Every word that looks like shorthand and wasn't expanded is listed once, and no other is.
   claim result == left_over(words.split(draft), Vocabulary(entries), hits)
+  claim words.are_apart(result) and every word in result { draft.is_boundary(word.start) }
 
   vocabulary = Vocabulary(entries)
   var found = List<Word>(), next_hit = 0
@@ -83,6 +84,11 @@ pub fn unrecognized(draft: Str, entries: [Entry], hits: [Hit]) -> List<Word> {
 
   for index, word in drafted {
     invariant found == left_over(drafted[..index], vocabulary, hits)
+    invariant words.are_apart(found) and every listed in found { draft.is_boundary(listed.start) }
+    invariant if found.last() is some(last) and index < drafted.size {
+      last.start + last.text.size < drafted[index].start
+    }
+
     invariant 0 <= next_hit <= hits.size
     invariant every passed in 0..next_hit {
       index > 0 and hits[passed].end <= drafted[index - 1].start

@@ -84,7 +84,7 @@ pub fn split(text: Str) -> List<Word> {
     word.text.size > 0 and appears_at(text, word.text, word.start)
   }
 
-  claim are_apart(result)
+  claim are_apart(result) and every word in result { text.is_boundary(word.start) }
 
   // No ASCII letter or digit is left out, and no word runs on over a break.
   claim every at in 0..text.size {
@@ -97,7 +97,7 @@ pub fn split(text: Str) -> List<Word> {
   var found = List<Word>(), start = 0, end = 0, next = 0, rest = text
   while rest.next_char() is some(char) {
     invariant 0 <= start <= end <= next <= text.size and rest == text.bytes[next..]
-    invariant are_apart(found)
+    invariant are_apart(found) and every word in found { text.is_boundary(word.start) }
     invariant if found.last() is some(last) {
       last.start + last.text.size < if start < end { start } else { next }
     }
