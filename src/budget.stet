@@ -37,6 +37,8 @@ pub fn choose_forms(savings: [Int], excess: Int) -> List<Form>? {
   var cut = savings.size, left = excess
   while left > 0 {
     invariant left == excess - (most_saved(savings, savings.size) - most_saved(savings, cut))
+
+    // Stopping any sooner would have saved too little.
     invariant every index in cut..savings.size {
       most_saved(savings, savings.size) - most_saved(savings, index + 1) < excess
     }
@@ -51,6 +53,7 @@ pub fn choose_forms(savings: [Int], excess: Int) -> List<Form>? {
     if index >= cut and savings[index] > 0 { Form.short } else { Form.full }
   })
 
+  // From the cut on, these forms save all that can be saved.
   prove every count in cut..=savings.size {
     saved(savings, forms, count) == most_saved(savings, count) - most_saved(savings, cut)
   }

@@ -110,8 +110,6 @@ fn write(draft: Str, hits: [Hit], forms: [Form]) -> Text {
 
     proof stays_one_line(text, draft, at, hit.start)
     text.add(draft[at..hit.start])
-    proof utf8_chars_join(text, hit.entry.full)
-    proof utf8_chars_join(text, hit.entry.short)
     match forms[index] {
       :full => text.add(hit.entry.full)
       :short => text.add(hit.entry.short)

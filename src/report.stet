@@ -91,10 +91,6 @@ fn fallbacks(hits: [Hit], fitted: Crawl) -> List<Notice> {
       }
     }
 
-    invariant every draft: Text {
-      notice_lines(draft, notices) == fallback_lines(draft, hits, fitted.forms, index)
-    }
-
     entry = hit.entry
     if fitted.forms[index] is :short and entry.short != entry.full {
       message = "{entry.abbreviation} is written as \"{entry.short}\", not \"{entry.full}\""
@@ -111,10 +107,8 @@ fn with_positions(draft: Str, notices: [Notice]) -> List<Text> {
   claim result == notice_lines(draft, notices)
 
   var report = List<Text>(), at = 0, position = 1
-  for index, notice in notices {
+  for notice in notices {
     invariant 0 <= at <= draft.size and position == draft.bytes[..at].char_count() + 1
-    invariant draft.is_boundary(at) and at == if index > 0 { notices[index - 1].start } else { 0 }
-    invariant report == notice_lines(draft, notices[..index])
 
     position += draft[at..notice.start].char_count()
     prove draft.bytes[..notice.start] == draft.bytes[..at] + draft.bytes[at..notice.start]

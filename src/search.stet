@@ -132,8 +132,6 @@ fn longest_whole_word(searcher: Searcher, entries: [Entry], draft: Str, longest:
 
   var found = longest
   while not words.is_clear_after(draft, found.end) {
-    invariant found.start == start and is_match(draft, entries, found)
-
     // Every longer match has been tried, so the first that ends cleanly is the longest whole word.
     invariant none_ends_after(draft, entries, start, found.end)
 

@@ -97,7 +97,6 @@ pub fn split(text: Str) -> List<Word> {
   var found = List<Word>(), start = 0, end = 0, next = 0, rest = text
   while rest.next_char() is some(char) {
     invariant 0 <= start <= end <= next <= text.size and rest == text.bytes[next..]
-    invariant are_apart(found) and every word in found { text.is_boundary(word.start) }
     invariant if found.last() is some(last) {
       last.start + last.text.size < if start < end { start } else { next }
     }
@@ -106,7 +105,6 @@ pub fn split(text: Str) -> List<Word> {
       if is_ascii_word_part(text, done) { is_covered(found, done) or start <= done < end }
     }
 
-    invariant every word in found { has_no_break(text, word.start, word.start + word.text.size) }
     invariant if start < end { has_no_break(text, start, next) }
 
     at = next

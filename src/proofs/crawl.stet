@@ -64,5 +64,4 @@ proof fn stays_one_line(text: [u8], draft: [u8], start: Int, end: Int) {
   if not (start <= end and draft.is_boundary(start) and draft.is_boundary(end)) { return }
   utf8_chars_cut(draft, end)
   utf8_chars_cut(draft[..end], start)
-  utf8_chars_join(text, draft[start..end])
 }

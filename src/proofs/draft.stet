@@ -12,5 +12,4 @@ proof fn after_gap(codes: [Int], gap: [Int]) {
 
   if gap.is_empty() { return }
   after_gap(codes, gap[..gap.size - 1])
-  one_more(codes + gap[..gap.size - 1], gap[gap.size - 1])
 }
