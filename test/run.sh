@@ -49,3 +49,12 @@ expect_exit 0 --table large.csv --budget 3999999 large.txt
 
 expect_exit 1 --table large.csv --budget 1000000 large.txt
 tail -n 1 err | grep -qx 'overrun: 499999 characters over the budget of 1000000'
+
+# A word that's split by a million soft hyphens is still one word, and they're skipped in one pass.
+awk 'BEGIN { printf "EVAC"; for (i = 0; i < 1000000; i++) printf "\302\255"; print "UEE" }' > soft.txt
+expect_exit 0 --table desk.csv --budget 1000007 soft.txt
+cmp soft.txt out
+
+# The crawl still airs when its report can't be written.
+echo 'EVAC RTE 9' | "$PROGRAM" --table desk.csv --budget 10 > out 2< /dev/null
+echo 'LEAVE RT 9' | diff - out
