@@ -47,12 +47,11 @@ fn letter_count(word: Str) -> Int { word.char_list().count(unicode.is_letter) }
 
 fn is_number(key: Str) -> Bool {
   ending = key[key.skip(0, ascii_set("0123456789."))..]
-  letter_count(key) == 0 or (ending.size < key.size and number_endings.has(ending))
+  not key.chars.any(unicode.is_letter) or (ending.size < key.size and number_endings.has(ending))
 }
 
 fn is_all_capitals(word: Str) -> Bool {
-  chars = word.char_list()
-  chars.any(unicode.is_upper) and not chars.any(unicode.is_lower)
+  word.chars.any(unicode.is_upper) and not word.chars.any(unicode.is_lower)
 }
 
 // Y doesn't count, or Hwy and Cnty would pass.
