@@ -6,6 +6,7 @@
 - **May a short form be longer than its full form?** The spec doesn't forbid it, so the table may have one, and it's never used to make room. But when nothing fits, the spec says to write every entry short, so it's used then, and the overrun is that of the text as written.
 - **Does "the longest entry that fits" mean that it fits the budget?** It's read as fitting the draft's words. The budget chooses between an entry's two forms, and never between entries.
 - **What is a character?** A Unicode code point. A letter typed with a separate combining accent counts as two, so the count is never below what a viewer sees.
+- **Should a report that can't be written change the exit code?** It doesn't, so that a full log disk can't keep an alert off the air. But the desk then isn't told of its fallbacks, so whoever runs the command has to keep standard error working.
 
 ## Rules that must always hold
 
@@ -16,6 +17,7 @@
 5. Later expansions fall back before earlier ones, and falling back stops as soon as the crawl fits.
 6. If nothing fits, every entry is short, nothing is cut off, and the overrun is reported to the character.
 7. The desk is told of every fallback, and of any shorthand that wasn't recognized.
+8. The crawl is one line, and joining the draft's lines loses none of its words.
 
 ## Other rules
 
