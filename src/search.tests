@@ -25,6 +25,11 @@ test "punctuation in an abbreviation doesn't let it touch a word" {
   expect marked("W/ HAIL W/HAIL A&B & C", ["W/", "&"]) == "[W/] HAIL W/HAIL A&B [&] C"
 }
 
+test "an abbreviation is found right beside an emoji" {
+  emoji = each("⚠\u{fe0f}", "ℹ\u{fe0f}", "1\u{fe0f}\u{20e3}")
+  expect marked("{emoji}TOR WRNG", ["TOR WRNG", "WRNG"]) == "{emoji}[TOR WRNG]"
+}
+
 test "the longest entry wins, wherever it is in the table" {
   expect marked("SVR TSTM WRNG, SVR TSTM", ["SVR", "SVR TSTM WRNG", "SVR TSTM", "WRNG"])
     == "[SVR TSTM WRNG], [SVR TSTM]"
