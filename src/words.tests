@@ -59,6 +59,39 @@ test "every character in Unicode is part of a word, or isn't, as its category sa
   }
 }
 
+fn chars_with(property: Str) -> List<Char> {
+  ranges = unicode.property_ranges(property) else panic("Unicode has that property")
+  var chars = List<Char>()
+  for range in ranges.chunks(2) {
+    for code in range[0]..=range[1] {
+      if Char.of(u32(code)) is some(char) { chars.push(char) }
+    }
+  }
+
+  chars
+}
+
+test "every emoji sets a word apart, however it's encoded" {
+  selector = each("\u{fe0f}", "\u{fe0e}", "")
+
+  // A digit, # or * is only an emoji on a keycap.
+  emojis = chars_with("Emoji").map(char => {
+    if Int(char) < 128 { "{char}{selector}\u{20e3}" } else { "{char}{selector}" }
+  })
+
+  expect emojis.first_where(emoji => not stands_alone(emoji, "EVAC", "")) is none
+
+  // A keycap's digit still carries on the word before it.
+  expect emojis.first_where(emoji => stands_alone("", "EVAC", emoji) == emoji[0].is_digit()) is none
+}
+
+test "no character that a viewer can't see moves the edge of a word" {
+  unseen = chars_with("Default_Ignorable_Code_Point").filter(char => char != '\u{200b}')
+  expect unseen.first_where(char => not stands_alone("GO {char}", "EVAC", "{char} NOW")) is none
+  expect unseen.first_where(char => stands_alone("MED{char}", "EVAC", "")) is none
+  expect unseen.first_where(char => stands_alone("", "EVAC", "{char}UEE")) is none
+}
+
 test "no word starts or ends inside a character, or outside the text" {
   at = each(-1, 1, 2, 4)
   expect not is_clear_before("—", at) and not is_clear_after("—", at)
