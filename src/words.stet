@@ -4,19 +4,26 @@ import unicode
 // Letters, digits and accents, in any script.
 fn is_word_char(char: Char) -> Bool {
   if Int(char) < 128 { return char is 'A'..='Z' | 'a'..='z' | '0'..='9' }
+  if is_emoji_part(char) { return false }
   unicode.is_letter(char)
     or unicode.is_digit(char)
     or unicode.category(char) is :nonspacing_mark | :spacing_mark | :enclosing_mark
 }
 
+// Unicode classes the information sign as a letter and the keycap as an accent, but both are shown
+// as pictures.
+fn is_emoji_part(char: Char) -> Bool { char is '\u{2139}' | '\u{20e3}' }
+
 // These are part of a word only between two word characters, as in COUNTY'S and U.S. Otherwise an
 // entry for S would be found in both.
 fn is_joiner(char: Char) -> Bool { char is '\'' | '’' | '.' }
 
-// Such as the soft hyphen and the zero-width joiner, which have no say in where a word ends. The
-// zero-width space isn't one of them, since it's meant to end a word.
+// Such as the soft hyphen, the zero-width joiner and the selector after an emoji, which have no say
+// in where a word ends. The zero-width space isn't one of them, since it's meant to end a word.
 fn is_invisible(char: Char) -> Bool {
-  Int(char) >= 128 and char != '\u{200b}' and unicode.category(char) is :format
+  Int(char) >= 128
+    and char != '\u{200b}'
+    and (unicode.category(char) is :format or unicode.is_default_ignorable(char))
 }
 
 fn from_first_visible(text: Str) -> Str {
