@@ -30,6 +30,12 @@ test "an abbreviation is found right beside an emoji" {
   expect marked("{emoji}TOR WRNG", ["TOR WRNG", "WRNG"]) == "{emoji}[TOR WRNG]"
 }
 
+test "an apostrophe keeps its word whole, whichever key it was typed with" {
+  mark = each("‘", "`", "´")
+  expect marked("DON{mark}T ENTER COUNTY{mark}S PARKS", ["T", "S"])
+    == "DON{mark}T ENTER COUNTY{mark}S PARKS"
+}
+
 test "the longest entry wins, wherever it is in the table" {
   expect marked("SVR TSTM WRNG, SVR TSTM", ["SVR", "SVR TSTM WRNG", "SVR TSTM", "WRNG"])
     == "[SVR TSTM WRNG], [SVR TSTM]"
