@@ -60,6 +60,11 @@ test "a possessive is as plain as its word, however short" {
   expect listed("IT'S HE’S Polk's it's CNTY'S nws’s") == "CNTY'S nws’s"
 }
 
+test "a word is as plain with any other apostrophe" {
+  mark = each("‘", "‛", "`", "´", "′", "＇")
+  expect listed("DON{mark}T USE POLK{mark}S OR CNTY{mark}S") == "CNTY{mark}S"
+}
+
 test "of all two letters after a number, only those of an ordinal or a time pass" {
   var passed = List<Text>()
   for first in alphabet.chars {
