@@ -27,6 +27,7 @@
 - An empty draft gives an empty line, and exit code 0.
 - Of two entries that overlap, the one that starts earlier wins, even if it's shorter.
 - Punctuation in an abbreviation doesn't let it touch a word: W/ is found in "W/ HAIL", but not in "W/HAIL".
+- The marks ‘ ‛ ´ ′ and the backtick count as apostrophes, and so do Unicode's other forms of the apostrophe. Its small and fullwidth periods and its one dot leader count as periods.
 - Invisible characters, such as the soft hyphen, the zero-width joiner and variation selectors, are ignored in deciding where a word ends. A zero-width space does end one.
 - An emoji is no part of a word, though a keycap's digit carries on a word that's right before it.
 - Accents aren't normalized, so the table and the draft have to encode them the same way.

@@ -28,7 +28,14 @@ fn Vocabulary.new(entries: [Entry]) -> Vocabulary {
 fn in_capitals(text: Str) -> List<Text> { words.split(text).map(word => capitalized(word.text)) }
 
 // The spelling by which a word is looked up: in capitals, and without a possessive's 'S.
-fn capitalized(word: Str) -> Text { unicode.upper(word).replace("’", "'").trim_suffix("'S") }
+fn capitalized(word: Str) -> Text {
+  var spelling = ""
+  for char in word.chars {
+    spelling.push_char(if words.is_apostrophe(char) { '\'' } else { char })
+  }
+
+  unicode.upper(spelling).trim_suffix("'S")
+}
 
 fn Vocabulary.is_shorthand(self, word: Str) -> Bool {
   key = capitalized(word)

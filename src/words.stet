@@ -14,9 +14,16 @@ fn is_word_char(char: Char) -> Bool {
 // as pictures.
 fn is_emoji_part(char: Char) -> Bool { char is '\u{2139}' | '\u{20e3}' }
 
+// Along with the true apostrophes, these are the quotes, accents and prime that get typed for one.
+pub fn is_apostrophe(char: Char) -> Bool {
+  char is '\'' | '’' | '＇' | '\u{55a}' | '‘' | '‛' | '`' | '´' | '′'
+}
+
+fn is_period(char: Char) -> Bool { char is '.' | '\u{2024}' | '\u{fe52}' | '\u{ff0e}' }
+
 // These are part of a word only between two word characters, as in COUNTY'S and U.S. Otherwise an
 // entry for S would be found in both.
-fn is_joiner(char: Char) -> Bool { char is '\'' | '’' | '.' }
+fn is_joiner(char: Char) -> Bool { is_apostrophe(char) or is_period(char) }
 
 // Such as the soft hyphen, the zero-width joiner and the selector after an emoji, which have no say
 // in where a word ends. The zero-width space isn't one of them, since it's meant to end a word.
@@ -149,7 +156,7 @@ spec fn has_no_break(text: [u8], start: Int, end: Int) -> Bool {
 // An ASCII letter or digit, or an apostrophe or a period between two of those.
 pub spec fn is_ascii_word_part(text: [u8], at: Int) -> Bool {
   is_alphanumeric_at(text, at)
-    or (text.get(at) is some('\'' | '.')
+    or (text.get(at) is some('\'' | '`' | '.')
       and is_alphanumeric_at(text, at - 1)
       and is_alphanumeric_at(text, at + 1))
 }
@@ -158,7 +165,7 @@ pub spec fn is_ascii_word_part(text: [u8], at: Int) -> Bool {
 // period whose neighbors aren't ASCII, and might both be letters.
 pub spec fn is_ascii_word_break(text: [u8], at: Int) -> Bool {
   is_plainly_no_letter(text, at)
-    and if text.get(at) is some('\'' | '.') {
+    and if text.get(at) is some('\'' | '`' | '.') {
       is_plainly_no_letter(text, at - 1) or is_plainly_no_letter(text, at + 1)
     }
 }

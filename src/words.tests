@@ -44,13 +44,14 @@ test "invisible characters neither end a word nor carry it on" {
 }
 
 test "every character in Unicode is part of a word, or isn't, as its category says" {
+  joiners = "'’＇\u{55a}‘‛`´′.\u{2024}\u{fe52}\u{ff0e}".char_list()
   for code in 0..=0x10ffff {
     char = Char.of(u32(code)) else continue
     label = unicode.category(char).label
     is_unseen = (label == "Cf" or unicode.is_default_ignorable(char)) and code != 0x200b
     is_picture = code is 0x2139 | 0x20e3
     is_part = (label[0] is 'L' | 'M' or label == "Nd") and not is_unseen and not is_picture
-    is_part_inside = is_part or char is '\'' | '’' | '.' or is_unseen
+    is_part_inside = is_part or is_unseen or joiners.has(char)
     text = "{char}A{char}A{char}"
     size = char.utf8_size()
 
