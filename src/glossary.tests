@@ -40,6 +40,14 @@ test "a bad row is refused, with its line" {
   expect parse("{header}RTE,\"ROUTE,RT") fails :bad_csv(_)
 }
 
+test "a cell that only looks blank is refused too" {
+  expect refusal("{header}NT,\u{200b},NOT") == "line 2: the full cell is blank"
+}
+
+test "an abbreviation that was pasted with something invisible is still the same one" {
+  expect parse("{header}\u{feff}EVAC\u{200e},EVACUATE,LEAVE")[0].abbreviation == "EVAC"
+}
+
 test "no kind of line break or control character gets into a cell" {
   char = each("\r", "\t", "\u{b}", "\u{1b}", "\u{85}", "\u{2028}", "\u{2029}")
   expect parse("{header}\"R{char}TE\",ROUTE,RT") fails :control_character(2, "abbreviation")
