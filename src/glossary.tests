@@ -1,3 +1,5 @@
+import ./properties { chars_with }
+
 const header = "abbreviation,full,short\n"
 
 fn refusal(text: Str) -> Text {
@@ -46,6 +48,27 @@ test "a cell that only looks blank is refused too" {
 
 test "an abbreviation that was pasted with something invisible is still the same one" {
   expect parse("{header}\u{feff}EVAC\u{200e},EVACUATE,LEAVE")[0].abbreviation == "EVAC"
+}
+
+test "no form that a viewer couldn't see is accepted" {
+  for char in chars_with(each("White_Space", "Default_Ignorable_Code_Point")) {
+    unseen = "\"{char} {char}\""
+    expect parse("{header}{unseen},ROUTE,RT") fails :blank_cell(2, "abbreviation")
+    expect parse("{header}RTE,{unseen},RT") fails :blank_cell(2, "full")
+    expect parse("{header}RTE,ROUTE,{unseen}") fails :blank_cell(2, "short")
+    expect parse("{header}{unseen},,{unseen}").is_empty()
+  }
+}
+
+test "no space or format character around an abbreviation makes it a different one" {
+  for char in chars_with(each("White_Space", "Format")) {
+    expect parse("{header}RTE,ROUTE,RT\n\"{char} RTE {char}\",RATE,RT") fails :repeated(3, "RTE", 2)
+  }
+}
+
+test "an emoji keeps its selector, and a form keeps its direction marks" {
+  expect parse("{header}⚠\u{fe0f},WARNING\u{200e},!")
+    == [Entry { abbreviation: "⚠\u{fe0f}", full: "WARNING\u{200e}", short: "!" }]
 }
 
 test "no kind of line break or control character gets into a cell" {

@@ -1,5 +1,6 @@
 import unicode
 import extra/ucd/breaks
+import ./properties { chars_with }
 
 fn stands_alone(before: Str, word: Str, after: Str) -> Bool {
   text = "{before}{word}{after}"
@@ -61,18 +62,6 @@ test "every character in Unicode is part of a word, or isn't, as its category sa
     expect (code, is_clear_after(text, size + 1), is_clear_before(text, 2 * size + 1))
       == (code, not is_part_inside, not is_part_inside)
   }
-}
-
-fn chars_with(property: Str) -> List<Char> {
-  ranges = unicode.property_ranges(property) else panic("Unicode has that property")
-  var chars = List<Char>()
-  for range in ranges.chunks(2) {
-    for code in range[0]..=range[1] {
-      if Char.of(u32(code)) is some(char) { chars.push(char) }
-    }
-  }
-
-  chars
 }
 
 test "every emoji sets a word apart, however it's encoded" {
