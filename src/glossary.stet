@@ -59,7 +59,7 @@ fn read_entries(text: Str) -> List<Entry> {
     invariant every entry in entries { first_lines.has(entry.abbreviation) }
 
     // A spreadsheet saves an empty row as a line of commas.
-    if rows.row.all(cell => unicode.trim(cell).is_empty()) { continue }
+    if rows.row.all(cell => is_blank(cell)) { continue }
 
     abbreviation = read_cell(rows, "abbreviation")
     if first_lines.get(abbreviation) is some(first_line) {
@@ -80,11 +80,26 @@ fn read_entries(text: Str) -> List<Entry> {
 fn read_cell(rows: csv.Reader, column: Str) -> Text {
   claim if succeeds { is_good_cell(result) }
 
-  cell = unicode.trim(rows.get(column) else panic("every row has each of the header's columns"))
-  if cell.is_empty() { fail TableError.blank_cell(rows.line, column) }
+  typed = rows.get(column) else panic("every row has each of the header's columns")
+
+  // A form keeps its direction marks, since they're for the viewer.
+  cell = if column == "abbreviation" {
+    unicode.trim_where(typed, is_padding)
+  } else {
+    unicode.trim(typed)
+  }
+
+  if is_blank(cell) { fail TableError.blank_cell(rows.line, column) }
   if cell.has_controls() or cell.char_list().any(draft.is_line_break) {
     fail TableError.control_character(rows.line, column)
   }
 
   cell
+}
+
+// Pasted text often brings a format character with it, such as a byte order mark.
+fn is_padding(char: Char) -> Bool { char.is_space() or unicode.category(char) is :format }
+
+fn is_blank(cell: Str) -> Bool {
+  cell.chars.all(char => is_padding(char) or unicode.is_default_ignorable(char))
 }
