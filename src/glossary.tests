@@ -20,6 +20,12 @@ test "a table may come from a spreadsheet" {
   expect parse(saved) == [Entry { abbreviation: "RTE", full: "ROUTE", short: "RT" }]
 }
 
+test "a line of spaces is an empty row" { expect parse("{header}RTE,ROUTE,RT\n \n").size == 1 }
+
+test "other columns are ignored even if they share a name" {
+  expect parse("abbreviation,note,full,note,short\nRTE,,ROUTE,,RT").size == 1
+}
+
 test "a short form may be longer than its full form" {
   expect parse("{header}HR,HOUR,60 MIN").size == 1
 }
