@@ -1,3 +1,4 @@
+import csv
 import ./properties { chars_with }
 
 const header = "abbreviation,full,short\n"
@@ -24,6 +25,72 @@ test "a line of spaces is an empty row" { expect parse("{header}RTE,ROUTE,RT\n \
 
 test "other columns are ignored even if they share a name" {
   expect parse("abbreviation,note,full,note,short\nRTE,,ROUTE,,RT").size == 1
+}
+
+// The ways that a table's layout may differ from one desk to the next.
+table OtherColumn | heading: Str {
+  unnamed         | ""
+  note            | "note"
+  shouted_note    | "NOTE"
+  full_name       | "full name"
+}
+
+table Padding | text: Str {
+  nothing     | ""
+  space       | " "
+  no_break    | "\u{a0}"
+}
+
+table EmptyRow | line: Str {
+  nothing      | ""
+  spaces       | " \t"
+  comma        | ","
+  many_commas  | ", ,,,,,,,,"
+}
+
+table Cell | text: Str {
+  word     | "ROUTE"
+  comma    | "WASHINGTON, DC"
+  quote    | "6\" OF SNOW"
+  accented | "CAÑÓN"
+}
+
+test "a table's entries are read as they were written, in any layout" (
+  rows: List<(Cell, Cell, EmptyRow?)>,
+  others: List<OtherColumn>,
+  rotation: u8,
+  padding: Padding,
+  line_ending: csv.LineEnding,
+) {
+  entries = List.filled_by(rows.size, index => {
+    Entry { abbreviation: "A{index}", full: rows[index].0.text, short: rows[index].1.text }
+  })
+
+  var cells: List<List<Text>> = [["Abbreviation", "FULL", "short"]]
+  for other in others { cells[0].push(other.heading) }
+  for entry in entries {
+    cells.push([entry.abbreviation, entry.full, entry.short] + others.map(other => copy "X"))
+  }
+
+  var text = "", writer = csv.Writer.for_programs(',', line_ending)
+  for index, row in cells {
+    cut = Int(rotation) % row.size
+    writer.write_row((row[cut..] + row[..cut]).map(cell => "{padding.text}{cell}{padding.text}"))
+    text.add(writer.take_text())
+    if index > 0 and rows[index - 1].2 is some(empty) { text.add("{empty.line}\n") }
+  }
+
+  expect parse(text) == entries
+}
+
+test "a table that has one of its three columns twice is refused" {
+  expect refusal("abbreviation,full,short,{each("abbreviation", "Full", " short")}\n") != "accepted"
+}
+
+test "a row with a cell too many or too few is refused" {
+  row = each("DC,WASHINGTON, DC,DC,", "DC,WASHINGTON,DC", "DC")
+  expect refusal("abbreviation,full,short,note\n{row}")
+    == "a row has a different number of cells than the header, on line 2"
 }
 
 test "a short form may be longer than its full form" {
