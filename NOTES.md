@@ -35,5 +35,5 @@
 - An entry whose two forms are the same text is never listed as a fallback.
 - A plain word is still plain with 'S after it, or with S if it has at least three letters and that doesn't make it a word of an abbreviation.
 - Only an ASCII word is listed for having no vowel.
-- A table is refused if it repeats an abbreviation, or if one of a row's three cells is blank or has a line break or a control character. Cells are trimmed, column names may be in any case and order, and other columns and empty rows are ignored.
+- A table is refused if it repeats an abbreviation or one of its three columns, if a row has more or fewer cells than the first, or if one of a row's three cells is blank or has a line break or a control character. Cells are trimmed, column names may be in any case and order, and other columns and empty rows are ignored.
 - A cell that has only spaces and invisible characters is blank. Format characters around an abbreviation, such as a byte order mark or a direction mark, are trimmed too.

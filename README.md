@@ -61,7 +61,7 @@ Proved, for every draft, table and budget:
 - **The command** applies all of that to the table, the draft and the budget that it was given. If it exits with 0 or 1, it has printed that text as one line and nothing else, and sent every line of that report to standard error. It's 0 exactly when the text fits. With 2 it has written no crawl, and 3 means exactly that writing the crawl failed. `--help` is apart from all this.
 - **No crash** comes from an index, a slice or an overflow in the program's own code.
 
-The proofs rely on the claims of Stet's libraries. They don't rule out a crash inside one, or running out of memory, and they don't show that a run ends, or that standard error took the report. That each row has a cell for every column is checked at run time.
+The proofs rely on the claims of Stet's libraries. They don't rule out a crash inside one, or running out of memory, and they don't show that a run ends, or that standard error took the report.
 
 Only tested:
 

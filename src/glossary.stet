@@ -9,6 +9,7 @@ pub data Entry { abbreviation: Text, full: Text, short: Text }
 pub type TableError =
   | bad_csv(Text)
   | missing_column(Text)
+  | repeated_column(Text)
   | blank_cell(line: Int, column: Text)
   | control_character(line: Int, column: Text)
   | repeated(line: Int, abbreviation: Text, first_line: Int)
@@ -17,6 +18,7 @@ pub fn TableError.message(self) -> Text {
   match self {
     :bad_csv(reason) => reason
     :missing_column(column) => "the first row has no column named {column}"
+    :repeated_column(column) => "the first row has two columns named {column}"
     :blank_cell(line, column) => "line {line}: the {column} cell is blank"
     :control_character(line, column) =>
       "line {line}: the {column} cell has a line break, a tab or another control character"
@@ -24,8 +26,6 @@ pub fn TableError.message(self) -> Text {
       "line {line}: {abbreviation} is already on line {first_line}"
   }
 }
-
-const columns: List<Text> = ["abbreviation", "full", "short"]
 
 spec fn is_good_cell(cell: [u8]) -> Bool { cell.size > 0 and draft.is_one_line(utf8_chars(cell)) }
 
@@ -46,12 +46,14 @@ pub fn parse(text: Str) -> List<Entry> {
   read_entries(text) catch csv.ParseError(reason) { fail TableError.bad_csv("{reason}") }
 }
 
+// This doesn't use `csv.named_reader`, which refuses a line of spaces, and any repeated heading.
 fn read_entries(text: Str) -> List<Entry> {
-  var rows = csv.named_reader(text, ',')
-  rows.rename_columns(name => name.trim().lower_ascii())
-  for column in columns {
-    if not rows.names.has(column) { fail TableError.missing_column(column) }
-  }
+  var rows = csv.reader(text, ',')
+  _ = rows.next()
+  headings = rows.row.map(cell => without_padding(cell).lower_ascii())
+  abbreviation_at = find_column(headings, "abbreviation")
+  full_at = find_column(headings, "full")
+  short_at = find_column(headings, "short")
 
   var entries = List<Entry>(), first_lines = Map<Text, Int>()
   while rows.next() {
@@ -61,41 +63,43 @@ fn read_entries(text: Str) -> List<Entry> {
     // A spreadsheet saves an empty row as a line of commas.
     if rows.row.all(cell => is_blank(cell)) { continue }
 
-    abbreviation = read_cell(rows, "abbreviation")
+    line = rows.line
+    if rows.row.size != headings.size { fail csv.ParseError { line, kind: :wrong_cell_count } }
+
+    abbreviation = checked_cell(without_padding(rows.row[abbreviation_at]), line, "abbreviation")
     if first_lines.get(abbreviation) is some(first_line) {
-      fail TableError.repeated(rows.line, abbreviation, first_line)
+      fail TableError.repeated(line, abbreviation, first_line)
     }
 
-    first_lines[abbreviation] = rows.line
-    entries.push(Entry {
-      abbreviation,
-      full: read_cell(rows, "full"),
-      short: read_cell(rows, "short"),
-    })
+    // A form keeps its direction marks, since they're for the viewer.
+    full = checked_cell(unicode.trim(rows.row[full_at]), line, "full")
+    short = checked_cell(unicode.trim(rows.row[short_at]), line, "short")
+    first_lines[abbreviation] = line
+    entries.push(Entry { abbreviation, full, short })
   }
 
   entries
 }
 
-fn read_cell(rows: csv.Reader, column: Str) -> Text {
+fn find_column(headings: [Text], column: Str) -> Size {
+  claim if succeeds { result < headings.size and headings[result] == column }
+
+  if headings.count(heading => heading == column) > 1 { fail TableError.repeated_column(column) }
+  headings.find_where(heading => heading == column) else fail TableError.missing_column(column)
+}
+
+fn checked_cell(cell: Str, line: Int, column: Str) -> Text {
   claim if succeeds { is_good_cell(result) }
 
-  typed = rows.get(column) else panic("every row has each of the header's columns")
-
-  // A form keeps its direction marks, since they're for the viewer.
-  cell = if column == "abbreviation" {
-    unicode.trim_where(typed, is_padding)
-  } else {
-    unicode.trim(typed)
-  }
-
-  if is_blank(cell) { fail TableError.blank_cell(rows.line, column) }
+  if is_blank(cell) { fail TableError.blank_cell(line, column) }
   if cell.has_controls() or cell.char_list().any(draft.is_line_break) {
-    fail TableError.control_character(rows.line, column)
+    fail TableError.control_character(line, column)
   }
 
   cell
 }
+
+fn without_padding(cell: Str) -> Str { unicode.trim_where(cell, is_padding) }
 
 // Pasted text often brings a format character with it, such as a byte order mark.
 fn is_padding(char: Char) -> Bool { char.is_space() or unicode.category(char) is :format }

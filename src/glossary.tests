@@ -84,7 +84,9 @@ test "a table's entries are read as they were written, in any layout" (
 }
 
 test "a table that has one of its three columns twice is refused" {
-  expect refusal("abbreviation,full,short,{each("abbreviation", "Full", " short")}\n") != "accepted"
+  column = each("abbreviation", "full", "short")
+  expect refusal("abbreviation,full,short, {column.upper_ascii()}\n")
+    == "the first row has two columns named {column}"
 }
 
 test "a row with a cell too many or too few is refused" {
