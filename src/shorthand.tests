@@ -39,6 +39,11 @@ test "with small letters, a word is listed if it has no vowel or is an abbreviat
   expect listed("避難 está") == ""
 }
 
+test "an abbreviation that's run into small letters is listed" {
+  expect listed("Leave now.EVAC by the EVACs route, Evac9") == "now.EVAC EVACs Evac9"
+  expect listed("Ev\u{ad}ac the cn\u{ad}ty") == "Ev\u{ad}ac cn\u{ad}ty"
+}
+
 test "a plain word isn't listed just because an abbreviation is spelled like it" {
   expect listed("Ames or Polk") == ""
 }
