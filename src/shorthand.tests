@@ -1,3 +1,5 @@
+import ./properties { chars_with }
+
 const desk_table = """
   abbreviation,full,short
   EVAC,EVACUATE,LEAVE
@@ -42,6 +44,35 @@ test "with small letters, a word is listed if it has no vowel or is an abbreviat
 test "an abbreviation that's run into small letters is listed" {
   expect listed("Leave now.EVAC by the EVACs route, Evac9") == "now.EVAC EVACs Evac9"
   expect listed("Ev\u{ad}ac the cn\u{ad}ty") == "Ev\u{ad}ac cn\u{ad}ty"
+}
+
+test "the table's shorthand never airs as typed without the desk being told" {
+  abbreviation = each("EVAC", "Rte", "ÁVE", "I80")
+  entries = [Entry { abbreviation, full: "-", short: "-" }]
+  typed = each(abbreviation, unicode.lower(abbreviation), unicode.upper(abbreviation))
+  front = each("", "now.", "l’", "a-", "9.")
+  back = each("", "s", "'s", "'d", ".now", ".9", "s.Go", "/a")
+  draft = "Go {front}{typed}{back} now"
+
+  hits = search.find_hits(draft, entries)
+  expect hits.size == 1 or unrecognized(draft, entries, hits).any(word => word.text.contains(typed))
+}
+
+test "an abbreviation that touches a number is listed" {
+  word = each("evac9", "9Evac", "Exit9evacs", "evac٣")
+  expect listed("Go {word} now") == word
+}
+
+test "no invisible character changes whether a word is listed" {
+  vocabulary = Vocabulary(glossary.parse(desk_table))
+  (front, back) = each(("ev", "ac"), ("cn", "ty"), ("NO", "W"), ("5", "TH"), ("Bo", "one"))
+  is_listed = vocabulary.is_shorthand("{front}{back}")
+  unseen = chars_with("Default_Ignorable_Code_Point").filter(char => char != '\u{200b}')
+  expect unseen.all(char => vocabulary.is_shorthand("{front}{char}{back}") == is_listed)
+}
+
+test "a word isn't listed just for containing an abbreviation, or a plain word that's one" {
+  expect listed("Elm evacuees medevac. Ames.or9 Polks") == ""
 }
 
 test "a plain word isn't listed just because an abbreviation is spelled like it" {
