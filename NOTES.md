@@ -34,6 +34,8 @@
 - Once a later expansion has fallen back it stays short, even if an earlier fallback then leaves room for it.
 - An entry whose two forms are the same text is never listed as a fallback.
 - A plain word is still plain with 'S after it, or with S if it has at least three letters and that doesn't make it a word of an abbreviation.
+- An abbreviation that's run into something else is noticed across an apostrophe, a period or a digit, and before a plural S. Other endings hide it, as in EVACing.
+- Invisible characters are ignored in guessing at shorthand, but an abbreviation with one inside isn't expanded. It's listed instead.
 - Only an ASCII word is listed for having no vowel.
 - A table is refused if it repeats an abbreviation or one of its three columns, if a row has more or fewer cells than the first, or if one of a row's three cells is blank or has a line break or a control character. Cells are trimmed, column names may be in any case and order, and other columns and empty rows are ignored.
 - A cell that has only spaces and invisible characters is blank. Format characters around an abbreviation, such as a byte order mark or a direction mark, are trimmed too.

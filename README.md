@@ -40,7 +40,7 @@ A word is made of letters, digits and accents, in any script. An apostrophe or a
 
 ## Unrecognized shorthand
 
-A word that wasn't expanded is listed if it's all in capitals, has none of the vowels A, E, I, O and U, or is a word of an abbreviation in the wrong case. It airs as it was typed. These are never listed:
+A word that wasn't expanded is listed if it's all in capitals, has none of the vowels A, E, I, O and U, or is a word of an abbreviation that's in the wrong case or run into something else, as in Rte9, RTEs and now.EVAC. It airs as it was typed. These are never listed:
 
 - numbers, ordinals and times, such as 9, 5TH and 9PM
 - the common words in [src/plain_words.txt](src/plain_words.txt), and the words of the table's full forms

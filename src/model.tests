@@ -149,22 +149,50 @@ fn is_plain(spelling: Str, rows: [Row]) -> Bool {
   common_words.words().has(spelling) or rows.any(row => has_word(row.full, spelling))
 }
 
+// Whether a stretch of the word, between its ends, its marks or its digits, is from an
+// abbreviation.
+fn has_abbreviated_part(chars: [Char], rows: [Row]) -> Bool {
+  for start in 0..chars.size {
+    for end in start + 1..=chars.size {
+      part = chars[start..end]
+      edges = chars[..start].last_items(1) + chars[end..].first_items(1)
+      is_between_marks = edges.all(is_mark) and not part.any(is_mark)
+      if not (is_between_marks or (part.all(is_letter) and not edges.any(is_letter))) { continue }
+
+      for spelling in [text_of(part), copy text_of(part).trim_suffix("S")] {
+        is_abbreviated = rows.any(row => has_word(row.abbreviation, spelling))
+        if is_abbreviated and not is_plain(spelling, rows) and not is_number(spelling.char_list()) {
+          return true
+        }
+      }
+    }
+  }
+
+  false
+}
+
+fn is_mark(char: Char) -> Bool { char is '\'' | '.' }
+
+fn is_number(chars: [Char]) -> Bool {
+  first_letter = chars.find_where(is_letter) else return true
+  first_letter > 0
+    and chars[..first_letter].all(char => char is '0'..='9' | '.')
+    and text_of(chars[first_letter..]) is "ST" | "ND" | "RD" | "TH" | "AM" | "PM" | "A.M" | "P.M"
+}
+
 // The rule in README.md and NOTES.md.
 fn is_shorthand(word: Str, rows: [Row]) -> Bool {
   spelling = without_possessive(word)
   chars = spelling.char_list()
-  first_letter = chars.find_where(is_letter) else return false
-  is_ordinal_or_time = first_letter > 0
-    and chars[..first_letter].all(char => char is '0'..='9' | '.')
-    and text_of(chars[first_letter..]) is "ST" | "ND" | "RD" | "TH" | "AM" | "PM" | "A.M" | "P.M"
-  if is_ordinal_or_time or is_plain(spelling, rows) { return false }
+  if is_number(chars) or is_plain(spelling, rows) { return false }
 
   is_plural = chars is [.., 'S']
     and chars.count(is_letter) > 3
     and is_plain(text_of(chars[..chars.size - 1]), rows)
   has_vowel = chars.any(char => char is 'A' | 'E' | 'I' | 'O' | 'U' | 'É')
   rows.any(row => has_word(row.abbreviation, spelling))
-    or (not is_plural and (word == unicode.upper(word) or not has_vowel))
+    or (not is_plural
+      and (word == unicode.upper(word) or not has_vowel or has_abbreviated_part(chars, rows)))
 }
 
 pub fn expected(draft: Str, rows: [Row], budget: Int) -> CommandResult {

@@ -27,10 +27,12 @@ fn Vocabulary.new(entries: [Entry]) -> Vocabulary {
 
 fn in_capitals(text: Str) -> List<Text> { words.split(text).map(word => capitalized(word.text)) }
 
-// The spelling by which a word is looked up: in capitals, and without a possessive's 'S.
+// The spelling by which a word is looked up: in capitals, and without invisible characters or a
+// possessive's 'S.
 fn capitalized(word: Str) -> Text {
   var spelling = ""
   for char in word.chars {
+    if words.is_invisible(char) { continue }
     spelling.push_char(if words.is_apostrophe(char) { '\'' } else { char })
   }
 
@@ -47,7 +49,19 @@ fn Vocabulary.is_shorthand(self, word: Str) -> Bool {
     return false
   }
 
-  is_all_capitals(word) or has_no_vowel(key)
+  is_all_capitals(word) or has_no_vowel(key) or @hides_abbreviation(key)
+}
+
+// Whether an abbreviation is run into something else, as in now.EVAC, Rte9 and RTEs. The first
+// split is for an abbreviation that has digits of its own.
+fn Vocabulary.hides_abbreviation(self, key: Str) -> Bool {
+  parts = unicode.split_where(key, words.is_joiner)
+    + unicode.split_where(key, char => words.is_joiner(char) or unicode.is_digit(char))
+  parts.any(part => @is_only_abbreviated(part) or @is_only_abbreviated(part.trim_suffix("S")))
+}
+
+fn Vocabulary.is_only_abbreviated(self, key: Str) -> Bool {
+  @abbreviated.has(key) and not @plain.has(key) and not is_number(key)
 }
 
 fn letter_count(word: Str) -> Int { word.char_list().count(unicode.is_letter) }

@@ -23,11 +23,11 @@ fn is_period(char: Char) -> Bool { char is '.' | '\u{2024}' | '\u{fe52}' | '\u{f
 
 // These are part of a word only between two word characters, as in COUNTY'S and U.S. Otherwise an
 // entry for S would be found in both.
-fn is_joiner(char: Char) -> Bool { is_apostrophe(char) or is_period(char) }
+pub fn is_joiner(char: Char) -> Bool { is_apostrophe(char) or is_period(char) }
 
 // Such as the soft hyphen, the zero-width joiner and the selector after an emoji, which have no say
 // in where a word ends. The zero-width space isn't one of them, since it's meant to end a word.
-fn is_invisible(char: Char) -> Bool {
+pub fn is_invisible(char: Char) -> Bool {
   Int(char) >= 128
     and char != '\u{200b}'
     and (unicode.category(char) is :format or unicode.is_default_ignorable(char))
