@@ -55,6 +55,19 @@ awk 'BEGIN { printf "EVAC"; for (i = 0; i < 1000000; i++) printf "\302\255"; pri
 expect_exit 0 --table desk.csv --budget 1000007 soft.txt
 cmp soft.txt out
 
-# The crawl still airs when its report can't be written.
-echo 'EVAC RTE 9' | "$PROGRAM" --table desk.csv --budget 10 > out 2< /dev/null
-echo 'LEAVE RT 9' | diff - out
+# Runs the program with a standard error that can't be written, and checks its code and its crawl.
+expect_without_report() {
+  code=0
+  "$PROGRAM" --table desk.csv --budget "$1" draft.txt > out 2< /dev/null || code=$?
+  if [ "$code" != "$2" ]; then
+    echo "budget $1, with the report lost: expected exit code $2, but got $code"
+    exit 1
+  fi
+  echo "$3" | diff - out
+}
+
+# The crawl still airs when its report is lost, but that isn't a success. An overrun keeps its own
+# code, and with nothing to report, nothing is lost.
+expect_without_report 10 4 'LEAVE RT 9'
+expect_without_report 9 1 'LEAVE RT 9'
+expect_without_report 16 0 'EVACUATE ROUTE 9'
