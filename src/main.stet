@@ -84,6 +84,11 @@ fn main() -> u8 {
     has_aired(result == 0) and print_report.calls.size == 1
   }
 
+  // A run is never a success if any of its report was lost.
+  claim if result == 0 {
+    every Stderr.write(_) returned outcome { outcome is :done }
+  }
+
   // With 2, an input was refused and no crawl was written.
   claim before cli.report(_) { cli.read<Options> failed _ and io.write_stdout never called }
   claim if result == 2 and cli.report never called {
