@@ -6,7 +6,7 @@
 - **May a short form be longer than its full form?** The spec doesn't forbid it, so the table may have one, and it's never used to make room. But when nothing fits, the spec says to write every entry short, so it's used then, and the overrun is that of the text as written.
 - **Does "the longest entry that fits" mean that it fits the budget?** It's read as fitting the draft's words. The budget chooses between an entry's two forms, and never between entries.
 - **What is a character?** A Unicode code point. A letter typed with a separate combining accent counts as two, so the count is never below what a viewer sees.
-- **Should a report that can't be written change the exit code?** It doesn't, so that a full log disk can't keep an alert off the air. But the desk then isn't told of its fallbacks, so whoever runs the command has to keep standard error working.
+- **Should a crawl air when its report can't be written?** It's written anyway, and the exit code is 4 in place of 0, so the caller decides. One that airs only on 0 would hold an alert back when the log disk is full, so it should accept 4 too. An overrun is still 1, with or without its report.
 
 ## Rules that must always hold
 
@@ -16,7 +16,7 @@
 4. If any choice of full and short forms fits the budget, the crawl fits it.
 5. Later expansions fall back before earlier ones, and falling back stops as soon as the crawl fits.
 6. If nothing fits, every entry is short, nothing is cut off, and the overrun is reported to the character.
-7. The desk is told of every fallback, and of any shorthand that wasn't recognized.
+7. The desk is told of every fallback, and of any shorthand that wasn't recognized. If it can't be, the exit code isn't 0.
 8. The crawl is one line, and joining the draft's lines loses none of its words.
 
 ## Other rules
@@ -24,6 +24,7 @@
 - A draft is one crawl. Its lines are trimmed and joined with one space, and blank lines are dropped. Everything inside a line is kept, including repeated spaces and tabs.
 - A line ends at LF, CR, a vertical tab, a form feed, U+0085, U+2028 or U+2029.
 - Positions in the report count characters from 1 in that joined draft. The line ending after the output doesn't count against the budget.
+- In the report, a mark that changes the direction of text is shown as U+FFFD.
 - An empty draft gives an empty line, and exit code 0.
 - Of two entries that overlap, the one that starts earlier wins, even if it's shorter.
 - Punctuation in an abbreviation doesn't let it touch a word: W/ is found in "W/ HAIL", but not in "W/HAIL".

@@ -31,6 +31,7 @@ If nothing fits, the whole crawl is still written, with every entry short.
 | 1 | The crawl is over its budget. |
 | 2 | An option, the table or the draft is bad, and no crawl was written. |
 | 3 | The crawl couldn't be written in full. |
+| 4 | The crawl fits and was written, but its report couldn't be. It can air, but nobody has seen its fallbacks or unrecognized shorthand. |
 
 ## The table
 
@@ -58,10 +59,10 @@ Proved, for every draft, table and budget:
 - **The budget.** If any choice of full and short forms fits, the text fits. Otherwise every entry is short, and the overrun is exact. In a text that fits, the fallbacks are the latest ones that make it shorter, and it wouldn't fit without the earliest of them.
 - **The report** has a line for each fallback, and for no other expansion. Then it has one for each unexpanded word that the guess takes for shorthand, and one for any overrun. Each position and number is right, and no ASCII letter or digit is left out of the words that the guess is asked about.
 - **The table.** One that's accepted has no empty cell, no line break in a cell and no repeated abbreviation.
-- **The command** applies all of that to the table, the draft and the budget that it was given. If it exits with 0 or 1, it has printed that text as one line and nothing else, and sent every line of that report to standard error. It's 0 exactly when the text fits. With 2 it has written no crawl, and 3 means exactly that writing the crawl failed. `--help` is apart from all this.
+- **The command** applies all of that to the table, the draft and the budget that it was given. If it exits with 0, 1 or 4, it has printed that text as one line and nothing else, and it's 1 exactly when the text is too long. With 0, standard error took every line of that report, and with 4 it refused one. With 2 it has written no crawl, and 3 means exactly that writing the crawl failed. `--help` is apart from all this.
 - **No crash** comes from an index, a slice or an overflow in the program's own code.
 
-The proofs rely on the claims of Stet's libraries. They don't rule out a crash inside one, or running out of memory, and they don't show that a run ends, or that standard error took the report.
+The proofs rely on the claims of Stet's libraries. They don't rule out a crash inside one, or running out of memory, and they don't show that a run ends.
 
 Only tested:
 

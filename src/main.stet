@@ -6,6 +6,7 @@ must only panic explicitly
 
 import cli
 import io
+import printf
 import system
 import ./crawl
 import ./draft
@@ -27,6 +28,10 @@ Options is cli.Cli {
 // The ways that a run can fail. Each one holds the message for the user.
 type Failure = bad_input(Text) | lost_output(Text)
 
+// The ways that a run can end once the crawl is written. A crawl that's too long is an overrun even
+// if its report is lost, so that `lost_report` always means a crawl that can be aired.
+type Outcome = fits | overrun | lost_report
+
 fn read_table(file: cli.File) -> List<Entry> {
   claim if succeeds { glossary.is_good_table(result) }
 
@@ -44,17 +49,30 @@ fn read_draft(file: cli.FileOrDash?) -> Text {
   draft.as_one_line(bytes.utf8() else fail Failure.bad_input("the draft isn't UTF-8"))
 }
 
-fn print_report(lines: [Text]) {
+// Returns whether all of it was written, which `io.print_error` wouldn't say.
+fn print_report(lines: [Text]) -> Bool {
   // Each line is printed once, and in order.
-  claim before io.print_error(line) { lines.get(io.print_error.calls.size) == line }
-  claim io.print_error.calls.size == lines.size
+  claim before Stderr.write(bytes) {
+    lines.get(Stderr.write.calls.size) is some(line)
+      and bytes == printf.replace_control_chars(line).bytes + "\n"
+  }
 
-  for line in lines { io.print_error(line) }
+  claim if result { Stderr.write.calls.size == lines.size }
+  claim result == is_report_intact()
+
+  for line in lines {
+    if Stderr.write("{printf.replace_control_chars(line)}\n") is :failed(_) { return false }
+  }
+
+  true
 }
 
-// Returns whether the crawl fits its budget.
-fn run(options: Options) -> Bool {
-  claim if succeeds { has_aired(result) and print_report.calls.size == 1 }
+fn run(options: Options) -> Outcome {
+  claim if succeeds {
+    has_aired(result is not :overrun) and print_report.calls.size == 1
+  }
+
+  claim if succeeds and result is not :overrun { (result is :fits) == is_report_intact() }
 
   entries = read_table(options.table)
   drafted = read_draft(options.draft)
@@ -69,9 +87,9 @@ fn run(options: Options) -> Bool {
     fail Failure.lost_output("the crawl wasn't written in full: {e}")
   }
 
-  print_report(report.lines(drafted, entries, hits, fitted, options.budget))
+  is_reported = print_report(report.lines(drafted, entries, hits, fitted, options.budget))
 
-  fitted.overrun == 0
+  if fitted.overrun > 0 { :overrun } else if is_reported { :fits } else { :lost_report }
 }
 
 fn report_error(exit_code: u8, message: Str) -> u8 {
@@ -79,15 +97,14 @@ fn report_error(exit_code: u8, message: Str) -> u8 {
 }
 
 fn main() -> u8 {
-  // With 0 or 1, the crawl and its report were written, and the code says whether it fits.
-  claim if result < 2 and cli.report never called {
-    has_aired(result == 0) and print_report.calls.size == 1
+  // With 0, 1 or 4, the crawl was written and then its report, and the code says whether it fits.
+  claim if result is 0 | 1 | 4 and cli.report never called {
+    has_aired(result != 1) and print_report.calls.size == 1
   }
 
-  // A run is never a success if any of its report was lost.
-  claim if result == 0 {
-    every Stderr.write(_) returned outcome { outcome is :done }
-  }
+  // A run is never a success if any of its report was lost, and 4 means that some was.
+  claim if result == 0 { is_report_intact() }
+  claim if result == 4 { not is_report_intact() }
 
   // With 2, an input was refused and no crawl was written.
   claim before cli.report(_) { cli.read<Options> failed _ and io.write_stdout never called }
@@ -96,17 +113,21 @@ fn main() -> u8 {
   }
 
   claim (result == 3) == (io.write_stdout failed _)
-  claim result <= 3
+  claim result <= 4
 
   options = cli.read<Options>("crawl") catch e { return cli.report(e) }
-  fits = run(options) catch failure {
+  outcome = run(options) catch failure {
     return match failure {
       :bad_input(message) => report_error(2, message)
       :lost_output(message) => report_error(3, message)
     }
   }
 
-  if fits { 0 } else { 1 }
+  match outcome {
+    :fits => 0
+    :overrun => 1
+    :lost_report => 4
+  }
 }
 
 // These rules tie the steps together, so that each step's claims are about the real input. The
@@ -157,6 +178,10 @@ spec fn is_the_draft(options: Options, drafted: [u8]) -> Bool {
       }
     }
   }
+}
+
+spec fn is_report_intact() -> Bool {
+  every Stderr.write(_) returned answer { answer is :done }
 }
 
 // Whether standard output has the fitted text, as one line, and nothing else.

@@ -101,6 +101,15 @@ test "unrecognized shorthand is listed, and airs as it was typed" with scenarios
   })
 }
 
+test "a direction mark goes to air, but can't reorder a line of the report" with scenarios {
+  with_tool(() => {
+    expect expand("BR\u{202e}DG", 80) == CommandResult {
+      stdout: "BR\u{202e}DG\n",
+      stderr: "unrecognized at character 1: BR\u{fffd}DG\n",
+    }
+  })
+}
+
 test "bad input puts nothing on air" with scenarios {
   with_tool(() => {
     write_file("twice.csv", "{desk_table}\nRTE,RATE,RT")
