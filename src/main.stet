@@ -106,6 +106,9 @@ fn main() -> u8 {
   claim if result == 0 { is_report_intact() }
   claim if result == 4 { not is_report_intact() }
 
+  // A bad command line, or --help, exits with the code that cli chose for it.
+  claim every cli.report(_) returned code { result == code }
+
   // With 2, an input was refused and no crawl was written.
   claim before cli.report(_) { cli.read<Options> failed _ and io.write_stdout never called }
   claim if result == 2 and cli.report never called {
