@@ -2,7 +2,11 @@
 
 ## Open questions
 
-- **What counts as shorthand that isn't recognized?** Crawls are often typed all in capitals, so spelling alone can't tell CNTY from POLK. A missed abbreviation costs more than a false alarm, so every word in capitals is listed unless it's known to be plain. README.md has the whole rule.
+- **Should an entry of several words match across other spacing?** It's matched exactly, so two spaces, a tab or a no-break space between its words hide it, and shorter entries are used. With entries for ST and ST LOUIS, that airs as STREET LOUIS, and nothing is reported. The alternative is to turn each run of spacing in the draft into one space, which changes what was typed.
+- **Should a hyphen or a slash end a word?** It does, so that NB/SB is expanded. But with entries for N and EVAC, N/A airs as NORTH/A and ready.gov/EVAC as ready.gov/EVACUATE, and nothing is reported. A row such as `N/A,N/A,N/A` protects one case. The alternative is to leave such words alone, and list them.
+- **What should happen to a control character in a draft?** NUL, backspace, ESC and direction overrides air as typed, and aren't reported, since refusing the draft would hold up an alert. But 8, backspace, 9 looks like 9 on a terminal, and a NUL may cut the crawl short downstream. The alternatives are to list them, drop them or refuse the draft.
+- **Should an empty draft be refused?** It gives an empty line and exit code 0, which may be how a desk clears the crawl. But so does a draft that was lost on its way, as when the program that pipes it dies.
+- **What counts as shorthand that isn't recognized?** Crawls are often typed all in capitals, so spelling alone can't tell CNTY from POLK. A missed abbreviation costs more than a false alarm, so every word in capitals is listed unless it's known to be plain. README.md has the whole rule. The words of the full forms count as plain, so a full form such as US HWY 9 stops Hwy from being listed anywhere.
 - **May a short form be longer than its full form?** The spec doesn't forbid it, so the table may have one, and it's never used to make room. But when nothing fits, the spec says to write every entry short, so it's used then, and the overrun is that of the text as written.
 - **Does "the longest entry that fits" mean that it fits the budget?** It's read as fitting the draft's words. The budget chooses between an entry's two forms, and never between entries.
 - **What is a character?** A Unicode code point. A letter typed with a separate combining accent counts as two, so the count is never below what a viewer sees.
@@ -25,7 +29,6 @@
 - A line ends at LF, CR, a vertical tab, a form feed, U+0085, U+2028 or U+2029.
 - Positions in the report count characters from 1 in that joined draft. The line ending after the output doesn't count against the budget.
 - In the report, a mark that changes the direction of text is shown as U+FFFD.
-- An empty draft gives an empty line, and exit code 0.
 - Of two entries that overlap, the one that starts earlier wins, even if it's shorter.
 - Punctuation in an abbreviation doesn't let it touch a word: W/ is found in "W/ HAIL", but not in "W/HAIL".
 - The marks ‘ ‛ ´ ′ and the backtick count as apostrophes, and so do Unicode's other forms of the apostrophe. Its small and fullwidth periods and its one dot leader count as periods.
@@ -36,7 +39,7 @@
 - An entry whose two forms are the same text is never listed as a fallback.
 - A plain word is still plain with 'S after it, or with S if it has at least three letters and that doesn't make it a word of an abbreviation.
 - An abbreviation that's run into something else is noticed across an apostrophe, a period or a digit, and before a plural S. Other endings hide it, as in EVACing.
-- Invisible characters are ignored in guessing at shorthand, but an abbreviation with one inside isn't expanded. It's listed instead.
+- Invisible characters are ignored in guessing at shorthand, but not in matching. So EVAC with a soft hyphen inside it is listed, and isn't expanded.
 - Only an ASCII word is listed for having no vowel.
 - A table is refused if it repeats an abbreviation or one of its three columns, if a row has more or fewer cells than the first, or if one of a row's three cells is blank or has a line break or a control character. Cells are trimmed, column names may be in any case and order, and other columns and empty rows are ignored.
 - A cell that has only spaces and invisible characters is blank. Format characters around an abbreviation, such as a byte order mark or a direction mark, are trimmed too.
