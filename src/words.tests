@@ -1,5 +1,4 @@
 import unicode
-import extra/ucd/breaks
 import ./properties { chars_with }
 
 fn stands_alone(before: Str, word: Str, after: Str) -> Bool {
@@ -85,19 +84,11 @@ test "no character that a viewer can't see moves the edge of a word" {
   expect unseen.first_where(char => stands_alone("", "EVAC", "{char}UEE")) is none
 }
 
-fn is_one_unicode_word(text: Str) -> Bool { breaks.split_word_bounds(text).count() == 1 }
-
-// In UAX 29, the apostrophes and periods are the marks that join two letters or two digits, but
-// aren't part of a word at its end.
 test "no apostrophe or period that Unicode knows of splits a word" {
-  marks = chars_with("Punctuation").filter(mark => {
-    is_one_unicode_word("A{mark}S")
-      and is_one_unicode_word("1{mark}2")
-      and not is_one_unicode_word("A{mark}")
-  })
-
-  expect marks.has('\'') and marks.has('.')
-  for mark in marks + "`´′‛\u{55a}".char_list() {
+  // The classes Single_Quote and MidNumLet of UAX 29, and then what else gets typed for an
+  // apostrophe.
+  standard = "'.\u{2018}\u{2019}\u{2024}\u{fe52}\u{ff07}\u{ff0e}"
+  for mark in "{standard}`´′‛\u{55a}".chars {
     expect split("{mark}CNTY{mark}S{mark}").map(word => word.text) == ["CNTY{mark}S"]
     expect not stands_alone("CNTY{mark}", "S", "") and not stands_alone("", "CNTY", "{mark}S")
     expect stands_alone("GO {mark}", "S", "{mark} NOW")
