@@ -19,6 +19,12 @@ fn expand(typed: Str, budget: Int) -> CommandResult {
   run_command("--table desk.csv --budget {budget}", input: typed)
 }
 
+// The same, with a table of these rows.
+fn expand_with(rows: [Str], typed: Str, budget: Int) -> CommandResult {
+  write_file("rows.csv", "abbreviation,full,short\n{rows.join("\n")}\n")
+  run_command("--table rows.csv --budget {budget}", input: typed)
+}
+
 fn refused(message: Str) -> CommandResult {
   CommandResult { exit_code: 2, stderr: "crawl: {message}\n" }
 }
@@ -45,6 +51,30 @@ test "positions count the characters of the joined draft" with scenarios {
         unrecognized at character 1: ÉVAC
 
         """,
+    }
+  })
+}
+
+test "spacing in the draft doesn't hide an entry" with scenarios {
+  with_tool(() => {
+    rows = [
+      "ST,STREET,ST",
+      "ST LOUIS,SAINT LOUIS,ST LOUIS",
+      "WRNG,WARNING,WARNING",
+      "TOR WRNG,TORNADO WARNING,TORNADO WARNING",
+      "CNTY,COUNTY,CO.",
+    ]
+    expect expand_with(rows, "  TOR  WRNG\tFOR ST\u{a0}LOUIS \u{a0} CNTY\n", 38)
+      == CommandResult { stdout: "TORNADO WARNING FOR SAINT LOUIS COUNTY\n" }
+  })
+}
+
+test "spacing in the table doesn't hide an entry" with scenarios {
+  with_tool(() => {
+    rows = ["ST,STREET,ST", "ST\u{a0} LOUIS,SAINT LOUIS,ST LOUIS", "EVAC,EVACUATE,LEAVE"]
+    expect expand_with(rows, "EVAC    ST LOUIS\n", 19) == CommandResult {
+      stdout: "EVACUATE ST LOUIS\n",
+      stderr: "fallback at character 6: ST LOUIS is written as \"ST LOUIS\", not \"SAINT LOUIS\"\n",
     }
   })
 }
