@@ -32,6 +32,12 @@ pub spec fn words_of(codes: [Int]) -> [[Int]] {
   }
 }
 
+// The words with one ordinary space between each and the next, and none at either end.
+pub spec fn single_spaced(words: [[Int]]) -> [Int] {
+  last = words.last() else return []
+  if words.size == 1 { last } else { single_spaced(words[..words.size - 1]) + [0x20] + last }
+}
+
 // Joins the lines with one space each, so that an entry is found across a line break, and so that
 // a file's last line ending doesn't count against the budget.
 pub fn as_one_line(typed: Str) -> Text {
@@ -39,6 +45,9 @@ pub fn as_one_line(typed: Str) -> Text {
 
   // No word is lost, added, changed, split or run into the next.
   claim words_of(utf8_chars(result)) == words_of(utf8_chars(typed.trim_prefix("\u{feff}")))
+
+  // So the spacing that was typed can't change anything that's done with the result.
+  claim utf8_chars(result) == single_spaced(words_of(utf8_chars(result)))
 
   // `gap` is what goes between the last word and the next. It's one space once it has had a break.
   var joined = "", gap = "", has_break = false

@@ -141,6 +141,16 @@ test "no space or format character around an abbreviation makes it a different o
   }
 }
 
+test "no spacing inside an abbreviation makes it a different one, but a form keeps its own" {
+  count = each(1, 3)
+  for char in chars_with("Space_Separator") {
+    spaced = "ST{"{char}".repeat(count)}LOUIS"
+    expect parse("{header}{spaced},{spaced},{spaced}")
+      == [Entry { abbreviation: "ST LOUIS", full: spaced, short: spaced }]
+    expect parse("{header}ST LOUIS,A,A\n{spaced},B,B") fails :repeated(3, "ST LOUIS", 2)
+  }
+}
+
 test "an emoji keeps its selector, and a form keeps its direction marks" {
   expect parse("{header}⚠\u{fe0f},WARNING\u{200e},!")
     == [Entry { abbreviation: "⚠\u{fe0f}", full: "WARNING\u{200e}", short: "!" }]

@@ -1,6 +1,7 @@
 // These tests run the real main on a simulated machine.
 import server/scenarios { CommandResult, run_command, start_command, write_file }
 import ./model { Row, Separator, Spelling, Term }
+import ./properties { chars_with }
 
 const desk_table = """
   abbreviation,full,short
@@ -75,6 +76,19 @@ test "spacing in the table doesn't hide an entry" with scenarios {
     expect expand_with(rows, "EVAC    ST LOUIS\n", 19) == CommandResult {
       stdout: "EVACUATE ST LOUIS\n",
       stderr: "fallback at character 6: ST LOUIS is written as \"ST LOUIS\", not \"SAINT LOUIS\"\n",
+    }
+  })
+}
+
+test "no kind or amount of white space changes the crawl or its report" with scenarios {
+  with_tool(() => {
+    typed = "SVR TSTM WRNG BRDG EVAC RTE 9"
+    budget = each(55, 46, 10)
+    usual = expand(typed, budget)
+    for char in chars_with("White_Space") {
+      for gap in ["{char}", "{char} {char}"] {
+        expect expand("{gap}{typed.replace(" ", gap)}{gap}", budget) == usual
+      }
     }
   })
 }
@@ -175,16 +189,17 @@ type Squeeze = Int where -2 <= it <= 12
 fn compare_with_model(drawn: [Row], typed: Str, squeeze: Squeeze) {
   var rows = List<Row>(), csv_text = "abbreviation,full,short\n"
   for row in drawn {
-    if rows.any(earlier => earlier.abbreviation == row.abbreviation) { continue }
+    abbreviation = model.joined(row.abbreviation)
+    if rows.any(earlier => model.joined(earlier.abbreviation) == abbreviation) { continue }
     rows.push(row)
     csv_text.add("{row.abbreviation},{row.full},{row.short}\n")
   }
 
-  unlimited = model.expected(typed.trim(), rows, Int.max_value())
+  unlimited = model.expected(typed, rows, Int.max_value())
   budget = max(unlimited.stdout.char_count() - squeeze, 0)
   with_tool(() => {
     write_file("desk.csv", csv_text)
-    expect expand(typed, budget) == model.expected(typed.trim(), rows, budget)
+    expect expand(typed, budget) == model.expected(typed, rows, budget)
   })
 }
 

@@ -8,6 +8,7 @@ pub table Spelling | text: Str {
   e                | "É"
   xx               | "XX"
   x_x              | "X X"
+  x_wide_x         | "X\u{a0} X"
   x_e              | "X É"
   e_x_xx           | "É X XX"
   x_dash           | "X-"
@@ -17,6 +18,9 @@ pub table Spelling | text: Str {
 
 pub table Separator | text: Str {
   space             | " "
+  tab               | "\t"
+  line_break        | "\r\n"
+  wide_space        | "\u{3000} "
   nothing           | ""
   dash              | "—"
   quote             | "'"
@@ -81,6 +85,8 @@ fn stands_at(chars: [Char], at: Int, word: Str) -> Bool {
     and not is_in_word(chars, at - 1)
     and not is_in_word(chars, end)
 }
+
+pub fn joined(typed: Str) -> Text { unicode.words(typed).join(" ") }
 
 fn find_uses(chars: [Char], rows: [Row]) -> List<Use> {
   var found = List<Use>(), at = 0
@@ -195,8 +201,9 @@ fn is_shorthand(word: Str, rows: [Row]) -> Bool {
       and (word == unicode.upper(word) or not has_vowel or has_abbreviated_part(chars, rows)))
 }
 
-pub fn expected(draft: Str, rows: [Row], budget: Int) -> CommandResult {
-  chars = draft.char_list()
+pub fn expected(typed: Str, typed_rows: [Row], budget: Int) -> CommandResult {
+  chars = joined(typed).char_list()
+  rows = typed_rows.map(row => Row { ..row, abbreviation: joined(row.abbreviation) })
   found = find_uses(chars, rows)
   is_short = choose(chars, found, budget)
   text = written(chars, found, is_short)
