@@ -2,7 +2,6 @@
 
 ## Open questions
 
-- **Should an entry of several words match across other spacing?** It's matched exactly, so two spaces, a tab or a no-break space between its words hide it, and shorter entries are used. With entries for ST and ST LOUIS, that airs as STREET LOUIS, and nothing is reported. The alternative is to turn each run of spacing in the draft into one space, which changes what was typed.
 - **Should a hyphen or a slash end a word?** It does, so that NB/SB is expanded. But with entries for N and EVAC, N/A airs as NORTH/A and ready.gov/EVAC as ready.gov/EVACUATE, and nothing is reported. A row such as `N/A,N/A,N/A` protects one case. The alternative is to leave such words alone, and list them.
 - **What should happen to a control character in a draft?** NUL, backspace, ESC and direction overrides air as typed, and aren't reported, since refusing the draft would hold up an alert. But 8, backspace, 9 looks like 9 on a terminal, and a NUL may cut the crawl short downstream. The alternatives are to list them, drop them or refuse the draft.
 - **Should an empty draft be refused?** It gives an empty line and exit code 0, which may be how a desk clears the crawl. But so does a draft that was lost on its way, as when the program that pipes it dies.
@@ -16,18 +15,17 @@
 
 1. An abbreviation is expanded only where it stands as a whole word. EVAC is never found inside EVACUEE.
 2. Where several entries stand at the same place, the longest wins, and no abbreviation is passed over unless it starts inside an earlier one.
-3. What goes to air is the draft with each abbreviation replaced by one of its own two forms. Nothing else changes, and an expansion is never expanded again.
+3. What goes to air is the joined draft with each abbreviation replaced by one of its own two forms. Nothing else changes, and an expansion is never expanded again.
 4. If any choice of full and short forms fits the budget, the crawl fits it.
 5. Later expansions fall back before earlier ones, and falling back stops as soon as the crawl fits.
 6. If nothing fits, every entry is short, nothing is cut off, and the overrun is reported to the character.
 7. The desk is told of every fallback, and of any shorthand that wasn't recognized. If it can't be, the exit code isn't 0.
-8. The crawl is one line, and joining the draft's lines loses none of its words.
+8. The crawl is one line, and joining the draft loses none of its words.
+9. The amount or kind of white space between a draft's words never changes its crawl or its report.
 
 ## Other rules
 
-- A draft is one crawl. Its lines are trimmed and joined with one space, and blank lines are dropped. Everything inside a line is kept, including repeated spaces and tabs.
-- A line ends at LF, CR, a vertical tab, a form feed, U+0085, U+2028 or U+2029.
-- Positions in the report count characters from 1 in that joined draft. The line ending after the output doesn't count against the budget.
+- Positions in the report count characters from 1 in the joined draft. The line ending after the output doesn't count against the budget.
 - In the report, a mark that changes the direction of text is shown as U+FFFD.
 - Of two entries that overlap, the one that starts earlier wins, even if it's shorter.
 - Punctuation in an abbreviation doesn't let it touch a word: W/ is found in "W/ HAIL", but not in "W/HAIL".
@@ -41,5 +39,5 @@
 - An abbreviation that's run into something else is noticed across an apostrophe, a period or a digit, and before a plural S. Other endings hide it, as in EVACing.
 - Invisible characters are ignored in guessing at shorthand, but not in matching. So EVAC with a soft hyphen inside it is listed, and isn't expanded.
 - Only an ASCII word is listed for having no vowel.
-- A table is refused if it repeats an abbreviation or one of its three columns, if a row has more or fewer cells than the first, or if one of a row's three cells is blank or has a line break or a control character. Cells are trimmed, column names may be in any case and order, and other columns and empty rows are ignored.
+- A table is refused if it repeats an abbreviation or one of its three columns, if a row has more or fewer cells than the first, or if one of a row's three cells is blank or has a line break, a tab or another control character. U+2028 and U+2029 are line breaks too. Cells are trimmed, column names may be in any case and order, and other columns and empty rows are ignored.
 - A cell that has only spaces and invisible characters is blank. Format characters around an abbreviation, such as a byte order mark or a direction mark, are trimmed too.

@@ -17,6 +17,10 @@ spec fn is_white(code: Int) -> Bool {
     | 0x205f | 0x3000
 }
 
+pub spec fn is_only_spacing(codes: [Int]) -> Bool {
+  every code in codes { is_white(code) or code == 0xfeff }
+}
+
 spec fn ends_in_word(codes: [Int]) -> Bool { codes.last() is some(code) and not is_white(code) }
 
 // The runs of characters that white space sets apart.
@@ -38,8 +42,8 @@ pub spec fn single_spaced(words: [[Int]]) -> [Int] {
   if words.size == 1 { last } else { single_spaced(words[..words.size - 1]) + [0x20] + last }
 }
 
-// Joins the lines with one space each, so that an entry is found across a line break, and so that
-// a file's last line ending doesn't count against the budget.
+// Turns each run of white space into one space, and leaves none at either end. So an entry is found
+// however it was spaced, and a file's last line ending doesn't count against the budget.
 pub fn as_one_line(typed: Str) -> Text {
   claim is_one_line(utf8_chars(result))
 
@@ -48,40 +52,35 @@ pub fn as_one_line(typed: Str) -> Text {
 
   // So the spacing that was typed can't change anything that's done with the result.
   claim utf8_chars(result) == single_spaced(words_of(utf8_chars(result)))
+  claim if result.is_empty() { is_only_spacing(utf8_chars(typed)) }
 
-  // `gap` is what goes between the last word and the next. It's one space once it has had a break.
-  var joined = "", gap = "", has_break = false
+  var joined = "", is_in_word = false
   text = typed.trim_prefix("\u{feff}")
   spec var done: List<Int> = []
   for char in text.chars {
     invariant done + utf8_chars(_rest) == utf8_chars(text)
-    invariant is_one_line(utf8_chars(joined)) and is_one_line(utf8_chars(gap))
+    invariant is_one_line(utf8_chars(joined))
     invariant words_of(utf8_chars(joined)) == words_of(done)
-    invariant every code in utf8_chars(gap) { is_white(code) }
-    invariant if has_break { not gap.is_empty() }
-    invariant ends_in_word(done) == (gap.is_empty() and not joined.is_empty())
+    invariant utf8_chars(joined) == single_spaced(words_of(done))
+    invariant is_in_word == ends_in_word(done)
+    invariant joined.is_empty() == words_of(done).is_empty()
+    invariant if joined.is_empty() { is_only_spacing(done) }
+    invariant if is_in_word { not joined.is_empty() }
     invariant joined.is_empty() or ends_in_word(utf8_chars(joined))
 
     proof one_more(done, Int(char))
-    if is_line_break(char) {
-      gap = " "
-      has_break = true
-    } else if char.is_space() {
-      if not has_break { gap.push_char(char) }
-    } else {
+    if not char.is_space() {
       spec before = utf8_chars(joined)
-      proof utf8_chars_join(joined, gap)
-      proof after_gap(before, utf8_chars(gap))
-      if not joined.is_empty() { joined.add(gap) }
+      proof one_more(before, 0x20)
+      if not is_in_word and not joined.is_empty() { joined.push(' ') }
       spec spaced = utf8_chars(joined)
       prove words_of(spaced) == words_of(done) and ends_in_word(spaced) == ends_in_word(done)
       joined.push_char(char)
       prove utf8_chars(joined) == spaced + [Int(char)]
       proof one_more(spaced, Int(char))
-      gap.clear()
-      has_break = false
     }
 
+    is_in_word = not char.is_space()
     spec done = done + [Int(char)]
   }
 

@@ -1,7 +1,7 @@
 import unicode
 
-test "lines are joined, and the spacing inside a line is kept" {
-  expect as_one_line("\u{feff} SVR \r\n\r\n  TSTM  ***  WRNG\n") == "SVR TSTM  ***  WRNG"
+test "each run of white space becomes one space, with none at either end" {
+  expect as_one_line("\u{feff} SVR \r\n\r\n  TSTM  ***  WRNG\n") == "SVR TSTM *** WRNG"
   expect as_one_line(each("", "\n", " \n\t")) == ""
 }
 
@@ -10,9 +10,8 @@ test "every kind of line break becomes one space" {
   expect as_one_line("SVR{line_break}TSTM {line_break} WRNG{line_break}") == "SVR TSTM WRNG"
 }
 
-test "each short draft comes out as its lines, trimmed and joined" {
+test "each short draft comes out as its words, with one space between them" {
   var typed = ""
   for _ in 0..5 { typed.add(each("É", " ", "\t", "\u{a0}", "\n")) }
-  lines = typed.lines().map(line => unicode.trim(line))
-  expect as_one_line(typed) == lines.filter(line => not line.is_empty()).join(" ")
+  expect as_one_line(typed) == unicode.words(typed).join(" ")
 }

@@ -72,7 +72,9 @@ fn read_entries(text: Str) -> List<Entry> {
     line = rows.line
     if rows.row.size != headings.size { fail csv.ParseError { line, kind: :wrong_cell_count } }
 
-    abbreviation = checked_cell(without_padding(rows.row[abbreviation_at]), line, "abbreviation")
+    // The cell is checked first, since joining it would turn a tab into a space.
+    typed = checked_cell(without_padding(rows.row[abbreviation_at]), line, "abbreviation")
+    abbreviation = draft.as_one_line(typed)
     if first_lines.get(abbreviation) is some(first_line) {
       fail TableError.repeated(line, abbreviation, first_line)
     }
@@ -95,7 +97,9 @@ fn find_column(headings: [Text], column: Str) -> Size {
 }
 
 fn checked_cell(cell: Str, line: Int, column: Str) -> Text {
-  claim if succeeds { is_good_cell(result) }
+  claim if succeeds {
+    is_good_cell(result) and not draft.is_only_spacing(utf8_chars(result))
+  }
 
   if is_blank(cell) { fail TableError.blank_cell(line, column) }
   if cell.has_controls() or cell.char_list().any(draft.is_line_break) {
@@ -111,5 +115,8 @@ fn without_padding(cell: Str) -> Str { unicode.trim_where(cell, is_padding) }
 fn is_padding(char: Char) -> Bool { char.is_space() or unicode.category(char) is :format }
 
 fn is_blank(cell: Str) -> Bool {
+  claim if draft.is_only_spacing(utf8_chars(cell)) { result }
+
+  prove cell.chars.remaining() == cell.char_list()
   cell.chars.all(char => is_padding(char) or unicode.is_default_ignorable(char))
 }
