@@ -145,6 +145,34 @@ test "unrecognized shorthand is listed, and airs as it was typed" with scenarios
   })
 }
 
+const road_rows: List<Str> = [
+  "N,NORTH,N", "NB,NORTHBOUND,NORTH", "SB,SOUTHBOUND,SOUTH", "RTE,ROUTE,RT", "EVAC,EVACUATE,LEAVE",
+]
+
+test "half of a compound is expanded, but is reported as doubtful" with scenarios {
+  with_tool(() => {
+    expect expand_with(road_rows, "SHELTER N/A ON RTE-9 NB/SB\n", 80) == CommandResult {
+      stdout: "SHELTER NORTH/A ON ROUTE-9 NORTHBOUND/SOUTHBOUND\n",
+      stderr: "doubtful at character 9: N is written as \"NORTH\", but is joined to another word\n",
+    }
+  })
+}
+
+test "a doubtful expansion is reported in the form that aired" with scenarios {
+  with_tool(() => {
+    expect expand_with(road_rows, "SEE ready.gov/EVAC\n", 18) == CommandResult {
+      exit_code: 1,
+      stdout: "SEE ready.gov/LEAVE\n",
+      stderr: """
+        fallback at character 15: EVAC is written as "LEAVE", not "EVACUATE"
+        doubtful at character 15: EVAC is written as "LEAVE", but is joined to another word
+        overrun: 1 character over the budget of 18
+
+        """,
+    }
+  })
+}
+
 test "a direction mark goes to air, but can't reorder a line of the report" with scenarios {
   with_tool(() => {
     expect expand("BR\u{202e}DG", 80) == CommandResult {
