@@ -266,3 +266,20 @@ test "matches a plain model on every word that can be drawn" with scenarios {
   ]
   compare_with_model(rows[..each(0..=2)], terms.join(" "), 0)
 }
+
+// Drawn drafts seldom have a compound on both sides of an entry, so this tries each kind of side.
+test "matches a plain model on every short compound" with scenarios {
+  sides = ["", "a", "É", "9", "N", "SB", "ST É", "N/A", " a", "-a"]
+  (before, after) = (each("/", "-", "—"), each("/", "-", " "))
+  var compounds = List<Text>()
+  for front in sides {
+    for back in sides { compounds.push("{front}{before}N{after}{back}") }
+  }
+
+  rows = [
+    Row { abbreviation: "N", full: "NORTH", short: "N" },
+    Row { abbreviation: "SB", full: "SB", short: "SOUTH" },
+    Row { abbreviation: "ST É", full: "SAINT É", short: "S. É" },
+  ]
+  compare_with_model(rows, compounds.join(" "), each(0, 12))
+}

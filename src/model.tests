@@ -23,6 +23,8 @@ pub table Separator | text: Str {
   wide_space        | "\u{3000} "
   nothing           | ""
   dash              | "—"
+  hyphen            | "-"
+  slash             | "/"
   quote             | "'"
 }
 
@@ -128,6 +130,21 @@ fn choose(chars: [Char], found: [Use], budget: Int) -> List<Bool> {
   List.filled(found.size, true)
 }
 
+fn is_matched(found: [Use], at: Int) -> Bool {
+  found.any(use => use.at <= at < use.at + use.row.abbreviation.char_count())
+}
+
+// Looks one character beyond each end of the abbreviation for the mark, and two for the letter.
+fn is_joined(chars: [Char], found: [Use], use: Use) -> Bool {
+  last = use.at + use.row.abbreviation.char_count() - 1
+  [(use.at - 1, use.at - 2), (last + 1, last + 2)].any(((mark, beyond)) => {
+    chars.get(mark) is some('/' | '-')
+      and chars.get(beyond) is some(char)
+      and is_letter(char)
+      and not is_matched(found, beyond)
+  })
+}
+
 // Each word, with the index of its first character.
 fn words_of(chars: [Char]) -> List<(Int, Text)> {
   var found = List<(Int, Text)>()
@@ -216,9 +233,16 @@ pub fn expected(typed: Str, typed_rows: [Row], budget: Int) -> CommandResult {
     }
   }
 
+  for index, use in found {
+    aired = if is_short[index] { use.row.short } else { use.row.full }
+    if aired != use.row.abbreviation and is_joined(chars, found, use) {
+      stderr.add("doubtful at character {use.at + 1}: {use.row.abbreviation} is written as ")
+      stderr.add("\"{aired}\", but is joined to another word\n")
+    }
+  }
+
   for (at, word) in words_of(chars) {
-    was_expanded = found.any(use => use.at <= at < use.at + use.row.abbreviation.char_count())
-    if not was_expanded and is_shorthand(word, rows) {
+    if not is_matched(found, at) and is_shorthand(word, rows) {
       stderr.add("unrecognized at character {at + 1}: {word}\n")
     }
   }

@@ -1,5 +1,6 @@
 // Tells the desk what to look at before the crawl airs.
 import ./budget { Form }
+import ./compound
 import ./crawl { Crawl }
 import ./glossary { Entry }
 import ./search { Hit }
@@ -22,6 +23,20 @@ spec fn fallback_lines(draft: [u8], hits: [Hit], forms: [Form], count: Int) -> [
   if forms[count - 1] is :full or entry.short == entry.full { return earlier }
   message = "{entry.abbreviation} is written as \"{entry.short}\", not \"{entry.full}\""
   earlier + [line_at(draft, start, "fallback", message)]
+}
+
+// A line for each of the first `count` hits that's joined to another word, and didn't air as typed.
+spec fn doubtful_lines(draft: [u8], hits: [Hit], forms: [Form], count: Int) -> [[u8]] {
+  if not (0 < count <= min(hits.size, forms.size)) { return [] }
+  earlier = doubtful_lines(draft, hits, forms, count - 1)
+  Hit { start, entry, .. } = hits[count - 1]
+  aired = if forms[count - 1] is :full { entry.full } else { entry.short }
+  if aired == entry.abbreviation or not compound.touches_a_word(draft, hits, hits[count - 1]) {
+    return earlier
+  }
+
+  message = "{entry.abbreviation} is written as \"{aired}\", but is joined to another word"
+  earlier + [line_at(draft, start, "doubtful", message)]
 }
 
 spec fn overrun_lines(overrun: Int, max_chars: Int) -> [[u8]] {
@@ -47,6 +62,7 @@ pub fn lines(
   proved require search.are_in_order(draft, hits), fitted.forms.size == hits.size
   claim result
     == fallback_lines(draft, hits, fitted.forms, hits.size)
+      + doubtful_lines(draft, hits, fitted.forms, hits.size)
       + shorthand.unrecognized(draft, entries, hits)
         .map(word => line_at(draft, word.start, "unrecognized", word.text))
       + overrun_lines(fitted.overrun, max_chars)

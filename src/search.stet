@@ -42,6 +42,10 @@ pub spec fn are_in_order(draft: [u8], hits: [Hit]) -> Bool {
   }
 }
 
+pub spec fn is_in_a_hit(hits: [Hit], at: Int) -> Bool {
+  any hit in hits { hit.start <= at < hit.end }
+}
+
 pub spec fn none_starts_in(draft: Str, entries: [Entry], from: Int, to: Int) -> Bool {
   every at in from..to {
     every entry in entries { not stands_at(draft, entry.abbreviation, at) }

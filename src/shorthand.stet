@@ -2,7 +2,7 @@
 // capitals, so this leans toward listing a word unless it's known to be plain.
 import unicode
 import ./glossary { Entry }
-import ./search { Hit }
+import ./search { Hit, is_in_a_hit }
 import ./words { Word }
 
 // Everyday words, and those that alerts often use, in capitals.
@@ -77,10 +77,6 @@ fn is_all_capitals(word: Str) -> Bool {
 
 // Y doesn't count, or Hwy and Cnty would pass.
 fn has_no_vowel(key: Str) -> Bool { key.is_ascii() and key.find_in(ascii_set("AEIOU")) is none }
-
-spec fn is_in_a_hit(hits: [Hit], at: Int) -> Bool {
-  any hit in hits { hit.start <= at < hit.end }
-}
 
 spec fn left_over(found: [Word], vocabulary: Vocabulary, hits: [Hit]) -> [Word] {
   found.filter(word => not is_in_a_hit(hits, word.start) and vocabulary.is_shorthand(word.text))
