@@ -2,7 +2,7 @@
 
 ## Open questions
 
-- **Should a hyphen or a slash end a word?** It does, so that NB/SB is expanded. But with entries for N and EVAC, N/A airs as NORTH/A and ready.gov/EVAC as ready.gov/EVACUATE, and nothing is reported. A row such as `N/A,N/A,N/A` protects one case. The alternative is to leave such words alone, and list them.
+- **Should a compound be noticed across an accent, an invisible character or another kind of hyphen?** The rule names only `/`, `-` and a letter, and a character is a code point. So N isn't doubtful in CAFÉ-N if the É is an E with a separate accent, nor beside a non-breaking hyphen (U+2011), nor with a direction mark between it and its slash.
 - **What should happen to a control character in a draft?** NUL, backspace, ESC and direction overrides air as typed, and aren't reported, since refusing the draft would hold up an alert. But 8, backspace, 9 looks like 9 on a terminal, and a NUL may cut the crawl short downstream. The alternatives are to list them, drop them or refuse the draft.
 - **Should an empty draft be refused?** It gives an empty line and exit code 0, which may be how a desk clears the crawl. But so does a draft that was lost on its way, as when the program that pipes it dies.
 - **What counts as shorthand that isn't recognized?** Crawls are often typed all in capitals, so spelling alone can't tell CNTY from POLK. A missed abbreviation costs more than a false alarm, so every word in capitals is listed unless it's known to be plain. README.md has the whole rule. The words of the full forms count as plain, so a full form such as US HWY 9 stops Hwy from being listed anywhere.
@@ -19,9 +19,10 @@
 4. If any choice of full and short forms fits the budget, the crawl fits it.
 5. Later expansions fall back before earlier ones, and falling back stops as soon as the crawl fits.
 6. If nothing fits, every entry is short, nothing is cut off, and the overrun is reported to the character.
-7. The desk is told of every fallback, and of any shorthand that wasn't recognized. If it can't be, the exit code isn't 0.
+7. The desk is told of every fallback and doubtful expansion, and of any shorthand that wasn't recognized. If it can't be, the exit code isn't 0.
 8. The crawl is one line, and joining the draft loses none of its words.
 9. The amount or kind of white space between a draft's words never changes its crawl or its report.
+10. Every doubtful expansion is reported, and no other is called doubtful.
 
 ## Other rules
 
@@ -35,6 +36,7 @@
 - Accents aren't normalized, so the table and the draft have to encode them the same way.
 - Once a later expansion has fallen back it stays short, even if an earlier fallback then leaves room for it.
 - An entry whose two forms are the same text is never listed as a fallback.
+- An expansion airs as it was typed if its form is the same text as its abbreviation in the joined draft. So an N that falls back to N isn't doubtful.
 - A plain word is still plain with 'S after it, or with S if it has at least three letters and that doesn't make it a word of an abbreviation.
 - An abbreviation that's run into something else is noticed across an apostrophe, a period or a digit, and before a plural S. Other endings hide it, as in EVACing.
 - Invisible characters are ignored in guessing at shorthand, but not in matching. So EVAC with a soft hyphen inside it is listed, and isn't expanded.

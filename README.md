@@ -29,17 +29,29 @@ If nothing fits, the whole crawl is still written, with every entry short.
 
 | Exit code | Meaning |
 |-|-|
-| 0 | The crawl fits. There may still be fallbacks or unrecognized shorthand to look at. |
+| 0 | The crawl fits. There may still be fallbacks, doubtful expansions or unrecognized shorthand to look at. |
 | 1 | The crawl is over its budget. |
 | 2 | An option, the table or the draft is bad, and no crawl was written. |
 | 3 | The crawl couldn't be written in full. |
-| 4 | The crawl fits and was written, but its report couldn't be. It can air, but nobody has seen its fallbacks or unrecognized shorthand. |
+| 4 | The crawl fits and was written, but its report couldn't be. It can air, but nobody has seen what the desk should check. |
 
 ## The table
 
 The table is a UTF-8 CSV file whose first row names the columns `abbreviation`, `full` and `short`, as in [examples/desk.csv](examples/desk.csv). An abbreviation may be several words. It's matched exactly as it's spelled, capitals included, so an entry for OR leaves "or" alone. Its spacing is joined as a draft's is, so two rows that differ only in that are a repeat. The two forms keep their own spacing.
 
 A word is made of letters, digits and accents, in any script. An apostrophe or a period between two of those is part of it, so an entry for S isn't found in COUNTY'S or U.S. Any other punctuation, such as a hyphen or a slash, ends a word.
+
+## Doubtful expansions
+
+Since a slash or a hyphen ends a word, half of a compound may be expanded. It airs that way, and the desk is told, after the fallbacks and before the unrecognized words. That doesn't change the exit code.
+
+    $ echo 'SEE ready.gov/EVAC' | out/crawl --table examples/desk.csv --budget 80
+    SEE ready.gov/EVACUATE
+    doubtful at character 15: EVAC is written as "EVACUATE", but is joined to another word
+
+An expansion is doubtful if its abbreviation has `/` or `-` directly before or after it, and the next character beyond that is a letter, in any script, that's part of no matched abbreviation. So NB/SB and RTE-9 aren't doubtful. Nor is an entry that airs exactly as it was typed.
+
+This is a guess. It lists some expansions that are right, as in NB-ONLY. It misses a compound whose other half is a number or is itself in the table, so with rows for N and A, N/A is expanded without a word. It also misses one that's joined by any other mark, such as a dash or an underscore. The cure is to give the compound its own row, such as `N/A,N/A,N/A`, which airs as it was typed.
 
 ## Unrecognized shorthand
 
@@ -59,7 +71,7 @@ Proved, for every draft, table and budget:
 - **Matching.** Each abbreviation that's expanded stands as a whole word, and is the longest entry that does so at that place. None that stands as a whole word is missed, unless it starts inside an earlier one.
 - **The text for air** is the joined draft with each of those abbreviations replaced by its own full or short form, and nothing else changed. So an expansion is never expanded again.
 - **The budget.** If any choice of full and short forms fits, the text fits. Otherwise every entry is short, and the overrun is exact. In a text that fits, the fallbacks are the latest ones that make it shorter, and it wouldn't fit without the earliest of them.
-- **The report** has a line for each fallback, and for no other expansion. Then it has one for each unexpanded word that the guess takes for shorthand, and one for any overrun. Each position and number is right, and no ASCII letter or digit is left out of the words that the guess is asked about.
+- **The report** has a line for each fallback, and for no other expansion. Then it has one for each doubtful expansion, and for no other, with the form that aired. Then it has one for each unexpanded word that the guess takes for shorthand, and one for any overrun. Each position and number is right, and no ASCII letter or digit is left out of the words that the guess is asked about.
 - **The table.** One that's accepted has no empty cell, no line break in a cell and no repeated abbreviation, and its abbreviations are spaced as a joined draft is.
 - **The command** applies all of that to the table, the draft and the budget that it was given. If it exits with 0, 1 or 4, it has printed that text as one line and nothing else, and it's 1 exactly when the text is too long. It then sends that report to standard error, and stops only if a line is refused. With 0 none was, and with 4 one was. With 2 it has written no crawl, and 3 means exactly that writing the crawl failed. `--help` and a bad command line are apart from all this: they write no crawl, and their exit codes come from Stet's library.
 - **No crash** comes from an index, a slice or an overflow in the program's own code.

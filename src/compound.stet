@@ -3,14 +3,23 @@
 import unicode
 import ./search { Hit, is_in_a_hit }
 
-// Whether a slash or a hyphen joins the hit to a letter that's part of no hit.
+// Whether the character before `start` is a slash or a hyphen, and the one before that is a letter
+// that's part of no hit.
+spec fn has_word_before(draft: [u8], hits: [Hit], start: Int) -> Bool {
+  draft.get(start - 1) is some('/' | '-')
+    and is_letter(utf8_chars(draft[..start - 1]).last())
+    and not is_in_a_hit(hits, start - 2)
+}
+
+// The same, going forward from `end`.
+spec fn has_word_after(draft: [u8], hits: [Hit], end: Int) -> Bool {
+  draft.get(end) is some('/' | '-')
+    and is_letter(utf8_chars(draft[end + 1..]).first())
+    and not is_in_a_hit(hits, end + 1)
+}
+
 pub spec fn touches_a_word(draft: [u8], hits: [Hit], hit: Hit) -> Bool {
-  (draft.get(hit.start - 1) is some('/' | '-')
-      and is_letter(utf8_chars(draft[..hit.start - 1]).last())
-      and not is_in_a_hit(hits, hit.start - 2))
-    or (draft.get(hit.end) is some('/' | '-')
-      and is_letter(utf8_chars(draft[hit.end + 1..]).first())
-      and not is_in_a_hit(hits, hit.end + 1))
+  has_word_before(draft, hits, hit.start) or has_word_after(draft, hits, hit.end)
 }
 
 spec fn is_letter(found: Int?) -> Bool {
@@ -18,4 +27,44 @@ spec fn is_letter(found: Int?) -> Bool {
     and 0 <= code <= 0x10ffff
     and Char.of(u32(code)) is some(char)
     and unicode.is_letter(char)
+}
+
+pub fn is_joined(draft: Str, hits: [Hit], hit: Hit) -> Bool {
+  proved require search.are_in_order(draft, hits), hits.has(hit)
+  claim result == touches_a_word(draft, hits, hit)
+
+  is_joined_before(draft, hits, hit.start) or is_joined_after(draft, hits, hit.end)
+}
+
+fn is_joined_before(draft: Str, hits: [Hit], start: Size) -> Bool {
+  proved require search.are_in_order(draft, hits), draft.is_boundary(start)
+  claim result == has_word_before(draft, hits, start)
+
+  var before = draft[..start]
+  if before.next_back() is not some('/' | '-') { return false }
+  char = before.next_back() else return false
+  proof utf8_chars_cut(draft.bytes[..start - 1], before.size)
+  unicode.is_letter(char) and not is_matched(draft, hits, start - 2)
+}
+
+fn is_joined_after(draft: Str, hits: [Hit], end: Size) -> Bool {
+  proved require search.are_in_order(draft, hits), draft.is_boundary(end)
+  claim result == has_word_after(draft, hits, end)
+
+  var after = draft[end..]
+  if after.next_char() is not some('/' | '-') { return false }
+  char = after.next_char() else return false
+  unicode.is_letter(char) and not is_matched(draft, hits, end + 1)
+}
+
+// Whether the byte at `at` is part of a hit.
+fn is_matched(draft: Str, hits: [Hit], at: Int) -> Bool {
+  proved require search.are_in_order(draft, hits)
+  claim result == is_in_a_hit(hits, at)
+
+  prove every later in 0..hits.size {
+    every earlier in 0..later { hits[earlier].end <= hits[later].start }
+  }
+
+  hits.get(hits.partition_point(hit => hit.end <= at)) is some(hit) and hit.start <= at
 }

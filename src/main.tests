@@ -173,6 +173,28 @@ test "a doubtful expansion is reported in the form that aired" with scenarios {
   })
 }
 
+test "a letter of any script makes a compound, but a digit or a symbol doesn't" with scenarios {
+  with_tool(() => {
+    expect expand_with(road_rows, "避-N N/ж 𐐨/N ٣-N N-⚠ N--a", 80).stderr == """
+      doubtful at character 3: N is written as "NORTH", but is joined to another word
+      doubtful at character 5: N is written as "NORTH", but is joined to another word
+      doubtful at character 11: N is written as "NORTH", but is joined to another word
+
+      """
+  })
+}
+
+test "an entry that airs as it was typed isn't doubtful" with scenarios {
+  with_tool(() => {
+    expect expand_with(road_rows + ["N/A,N/A,N/A"], "SHELTER N/A", 80)
+      == CommandResult { stdout: "SHELTER N/A\n" }
+    expect expand_with(road_rows, "N/A", 3) == CommandResult {
+      stdout: "N/A\n",
+      stderr: "fallback at character 1: N is written as \"N\", not \"NORTH\"\n",
+    }
+  })
+}
+
 test "a direction mark goes to air, but can't reorder a line of the report" with scenarios {
   with_tool(() => {
     expect expand("BR\u{202e}DG", 80) == CommandResult {

@@ -51,7 +51,8 @@ spec fn overrun_lines(overrun: Int, max_chars: Int) -> [[u8]] {
   }
 }
 
-// Returns a line for each fallback, then for each unrecognized word, and then for any overrun.
+// Returns a line for each fallback, then for each doubtful expansion, then for each unrecognized
+// word, and then for any overrun.
 pub fn lines(
   draft: Str,
   entries: [Entry],
@@ -69,7 +70,9 @@ pub fn lines(
 
   unrecognized = shorthand.unrecognized(draft, entries, hits)
     .map(word => Notice { start: word.start, kind: "unrecognized", message: word.text })
-  var report = with_positions(draft, fallbacks(hits, fitted)) + with_positions(draft, unrecognized)
+  var report = with_positions(draft, fallbacks(hits, fitted))
+    + with_positions(draft, doubts(draft, hits, fitted))
+    + with_positions(draft, unrecognized)
   if fitted.overrun > 0 {
     unit = if fitted.overrun == 1 { "character" } else { "characters" }
     report.push("overrun: {fitted.overrun} {unit} over the budget of {max_chars}")
@@ -111,6 +114,28 @@ fn fallbacks(hits: [Hit], fitted: Crawl) -> List<Notice> {
     if fitted.forms[index] is :short and entry.short != entry.full {
       message = "{entry.abbreviation} is written as \"{entry.short}\", not \"{entry.full}\""
       notices.push(Notice { start: hit.start, kind: "fallback", message })
+    }
+  }
+
+  notices
+}
+
+fn doubts(draft: Str, hits: [Hit], fitted: Crawl) -> List<Notice> {
+  proved require search.are_in_order(draft, hits), fitted.forms.size == hits.size
+  claim are_in_order(draft, result)
+  claim notice_lines(draft, result) == doubtful_lines(draft, hits, fitted.forms, hits.size)
+
+  var notices = List<Notice>()
+  for index, hit in hits {
+    invariant are_in_order(draft, notices)
+    invariant if notices.last() is some(last) { last.start <= search.gap_start(hits, index) }
+    invariant notice_lines(draft, notices) == doubtful_lines(draft, hits, fitted.forms, index)
+
+    entry = hit.entry
+    aired: Str = if fitted.forms[index] is :full { entry.full } else { entry.short }
+    if compound.is_joined(draft, hits, hit) and aired != entry.abbreviation {
+      message = "{entry.abbreviation} is written as \"{aired}\", but is joined to another word"
+      notices.push(Notice { start: hit.start, kind: "doubtful", message })
     }
   }
 

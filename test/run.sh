@@ -28,6 +28,12 @@ fallback at character 32: IMMED is written as "NOW", not "IMMEDIATELY"
 unrecognized at character 27: BRDG
 END
 
+echo 'SEE ready.gov/EVAC' | expect_exit 0 --table desk.csv --budget 80
+echo 'SEE ready.gov/EVACUATE' | diff - out
+diff - err <<'END'
+doubtful at character 15: EVAC is written as "EVACUATE", but is joined to another word
+END
+
 echo 'EVAC RTE 9' > draft.txt
 expect_exit 1 --table desk.csv --budget 8 draft.txt
 echo 'LEAVE RT 9' | diff - out
@@ -49,6 +55,11 @@ expect_exit 0 --table large.csv --budget 3999999 large.txt
 
 expect_exit 1 --table large.csv --budget 1000000 large.txt
 tail -n 1 err | grep -qx 'overrun: 499999 characters over the budget of 1000000'
+
+# As many abbreviations again, in pairs. Only the second of each pair is joined to another word.
+awk 'BEGIN { for (i = 0; i < 250000; i++) print "Q" i % 50000 "/Q1-a" }' > joined.txt
+expect_exit 0 --table large.csv --budget 7000000 joined.txt
+[ "$(grep -c '^doubtful' err)" -eq 250000 ]
 
 # A word that's split by a million soft hyphens is still one word, and they're skipped in one pass.
 awk 'BEGIN { printf "EVAC"; for (i = 0; i < 1000000; i++) printf "\302\255"; print "UEE" }' > soft.txt
