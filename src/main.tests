@@ -225,6 +225,13 @@ test "bad input puts nothing on air" with scenarios {
   })
 }
 
+test "a draft with a control character is refused" with scenarios {
+  with_tool(() => {
+    expect expand_with(road_rows, "EVAC\n\n  RTE 8\u{8}9\u{1b}\n", 80)
+      == refused("the draft has control character U+0008 at character 11")
+  })
+}
+
 test "a crawl that can't be written isn't a success" with scenarios {
   with_tool(() => {
     process = start_command("-t desk.csv -b 80 draft.txt")
