@@ -2,7 +2,7 @@
 part proofs/crawl
 
 import ./budget { Form }
-import ./draft { is_one_line }
+import ./draft { is_clean_line }
 import ./search { Hit, gap_start }
 
 // `forms` has the form that each hit was written in, and `overrun` is 0 if the text fits.
@@ -31,16 +31,16 @@ spec fn has_shorter_form(hit: Hit) -> Bool {
   hit.entry.short.bytes.char_count() < hit.entry.full.bytes.char_count()
 }
 
-pub spec fn are_single_lines(draft: [u8], hits: [Hit]) -> Bool {
-  is_one_line(utf8_chars(draft)) and every hit in hits {
-    is_one_line(utf8_chars(hit.entry.full)) and is_one_line(utf8_chars(hit.entry.short))
+pub spec fn are_clean_lines(draft: [u8], hits: [Hit]) -> Bool {
+  is_clean_line(utf8_chars(draft)) and every hit in hits {
+    is_clean_line(utf8_chars(hit.entry.full)) and is_clean_line(utf8_chars(hit.entry.short))
   }
 }
 
 pub fn fit(draft: Str, hits: [Hit], max_chars: Size) -> Crawl {
   proved require search.are_in_order(draft, hits)
   claim result.forms.size == hits.size and result.text.bytes == aired(draft, hits, result.forms)
-  claim if are_single_lines(draft, hits) { is_one_line(utf8_chars(result.text)) }
+  claim if are_clean_lines(draft, hits) { is_clean_line(utf8_chars(result.text)) }
 
   // If any choice of forms fits, the text does.
   claim every choice: List<Form> {
@@ -100,15 +100,15 @@ pub fn fit(draft: Str, hits: [Hit], max_chars: Size) -> Crawl {
 fn write(draft: Str, hits: [Hit], forms: [Form]) -> Text {
   proved require search.are_in_order(draft, hits), forms.size == hits.size
   claim result.bytes == aired(draft, hits, forms)
-  claim if are_single_lines(draft, hits) { is_one_line(utf8_chars(result)) }
+  claim if are_clean_lines(draft, hits) { is_clean_line(utf8_chars(result)) }
 
   var text = "", at = 0
   for index, hit in hits {
     invariant at == gap_start(hits, index) and draft.is_boundary(at)
     invariant text.bytes == aired_through(draft, hits, forms, index)
-    invariant if are_single_lines(draft, hits) { is_one_line(utf8_chars(text)) }
+    invariant if are_clean_lines(draft, hits) { is_clean_line(utf8_chars(text)) }
 
-    proof stays_one_line(text, draft, at, hit.start)
+    proof stays_clean(text, draft, at, hit.start)
     text.add(draft[at..hit.start])
     match forms[index] {
       :full => text.add(hit.entry.full)
@@ -118,7 +118,7 @@ fn write(draft: Str, hits: [Hit], forms: [Form]) -> Text {
     at = hit.end
   }
 
-  proof stays_one_line(text, draft, at, draft.size)
+  proof stays_clean(text, draft, at, draft.size)
   text.add(draft[at..])
   text
 }

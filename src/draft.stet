@@ -7,8 +7,15 @@ pub fn is_line_break(char: Char) -> Bool {
   char is '\n'..='\r' | '\u{85}' | '\u{2028}' | '\u{2029}'
 }
 
-pub spec fn is_one_line(codes: [Int]) -> Bool {
+spec fn is_one_line(codes: [Int]) -> Bool {
   every code in codes { code is not 0x0a..=0x0d | 0x85 | 0x2028 | 0x2029 }
+}
+
+spec fn is_control(code: Int) -> Bool { code is 0x00..=0x1f | 0x7f..=0x9f }
+
+// One line, with no control character.
+pub spec fn is_clean_line(codes: [Int]) -> Bool {
+  is_one_line(codes) and every code in codes { not is_control(code) }
 }
 
 // Unicode's White_Space characters.

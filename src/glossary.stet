@@ -27,14 +27,14 @@ pub fn TableError.message(self) -> Text {
   }
 }
 
-spec fn is_good_cell(cell: [u8]) -> Bool { cell.size > 0 and draft.is_one_line(utf8_chars(cell)) }
+spec fn is_good_cell(cell: [u8]) -> Bool { cell.size > 0 and draft.is_clean_line(utf8_chars(cell)) }
 
 spec fn is_spaced_like_a_draft(cell: [u8]) -> Bool {
   utf8_chars(cell) == draft.single_spaced(draft.words_of(utf8_chars(cell)))
 }
 
-// No cell is empty or has a line break, no abbreviation has spacing that a joined draft can't have,
-// and no two entries have the same abbreviation.
+// No cell is empty or has a line break or a control character, no abbreviation has spacing that a
+// joined draft can't have, and no two entries have the same abbreviation.
 pub spec fn is_good_table(entries: [Entry]) -> Bool {
   every index, entry in entries {
     is_good_cell(entry.abbreviation)

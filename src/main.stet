@@ -40,7 +40,7 @@ fn read_table(file: cli.File) -> List<Entry> {
 }
 
 fn read_draft(file: cli.FileOrDash?) -> Text {
-  claim if succeeds { draft.is_one_line(utf8_chars(result)) }
+  claim if succeeds { draft.is_clean_line(utf8_chars(result)) }
 
   bytes = io.reader_or_stdin(file?.path()).read_all() catch e {
     fail Failure.bad_input("can't read the draft: {e}")
@@ -80,7 +80,7 @@ fn run(options: Options) -> Outcome {
     fail Failure.bad_input("bad table: it's too large to search")
   }
 
-  prove crawl.are_single_lines(drafted, hits)
+  prove crawl.are_clean_lines(drafted, hits)
   fitted = crawl.fit(drafted, hits, options.budget)
 
   io.write_stdout("{fitted.text}\n") catch e {
@@ -187,11 +187,11 @@ spec fn is_report_intact() -> Bool {
   every Stderr.write(_) returned answer { answer is :done }
 }
 
-// Whether standard output has the fitted text, as one line, and nothing else.
+// Whether standard output has the fitted text, as one clean line, and nothing else.
 spec fn has_aired(fits: Bool) -> Bool {
   any crawl.fit(_, _, max_chars) returned fitted {
     io.printed() == fitted.text.bytes + "\n"
-      and draft.is_one_line(utf8_chars(fitted.text))
+      and draft.is_clean_line(utf8_chars(fitted.text))
       and fits == (fitted.text.char_count() <= max_chars)
   }
 }

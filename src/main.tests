@@ -232,6 +232,22 @@ test "a draft with a control character is refused" with scenarios {
   })
 }
 
+test "every control character but white space is refused, and none of its neighbors"
+    with scenarios {
+  with_tool(() => {
+    for code in 0..=0xa1 {
+      char = Char(u8(code))
+      outcome = expand("\u{feff}\tÉ  \u{200e}{char}", 80)
+      if code is 0x00..=0x08 | 0x0e..=0x1f | 0x7f..=0x84 | 0x86..=0x9f {
+        name = "U+00{code.hex(2).upper_ascii()}"
+        expect outcome == refused("the draft has control character {name} at character 4")
+      } else {
+        expect (code, outcome.exit_code) == (code, 0)
+      }
+    }
+  })
+}
+
 test "a crawl that can't be written isn't a success" with scenarios {
   with_tool(() => {
     process = start_command("-t desk.csv -b 80 draft.txt")

@@ -51,14 +51,14 @@ proof fn length_through(
   length_through(draft, hits, savings, all_full, forms, count - 1)
 }
 
-proof fn stays_one_line(text: [u8], draft: [u8], start: Int, end: Int) {
+proof fn stays_clean(text: [u8], draft: [u8], start: Int, end: Int) {
   require is_utf8(text), is_utf8(draft)
   claim if start <= end
       and draft.is_boundary(start)
       and draft.is_boundary(end)
-      and is_one_line(utf8_chars(text))
-      and is_one_line(utf8_chars(draft)) {
-    is_one_line(utf8_chars(text + draft[start..end]))
+      and is_clean_line(utf8_chars(text))
+      and is_clean_line(utf8_chars(draft)) {
+    is_clean_line(utf8_chars(text + draft[start..end]))
   }
 
   if not (start <= end and draft.is_boundary(start) and draft.is_boundary(end)) { return }
