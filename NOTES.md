@@ -3,7 +3,6 @@
 ## Open questions
 
 - **Should a compound be noticed across an accent, an invisible character or another kind of hyphen?** The rule names only `/`, `-` and a letter, and a character is a code point. So N isn't doubtful in CAFÉ-N if the É is an E with a separate accent, nor beside a non-breaking hyphen (U+2011), nor with a direction mark between it and its slash.
-- **What should happen to a control character in a draft?** NUL, backspace, ESC and direction overrides air as typed, and aren't reported, since refusing the draft would hold up an alert. But 8, backspace, 9 looks like 9 on a terminal, and a NUL may cut the crawl short downstream. The alternatives are to list them, drop them or refuse the draft.
 - **Should an empty draft be refused?** It gives an empty line and exit code 0, which may be how a desk clears the crawl. But so does a draft that was lost on its way, as when the program that pipes it dies.
 - **What counts as shorthand that isn't recognized?** Crawls are often typed all in capitals, so spelling alone can't tell CNTY from POLK. A missed abbreviation costs more than a false alarm, so every word in capitals is listed unless it's known to be plain. README.md has the whole rule. The words of the full forms count as plain, so a full form such as US HWY 9 stops Hwy from being listed anywhere.
 - **May a short form be longer than its full form?** The spec doesn't forbid it, so the table may have one, and it's never used to make room. But when nothing fits, the spec says to write every entry short, so it's used then, and the overrun is that of the text as written.
@@ -23,6 +22,7 @@
 8. The crawl is one line, and joining the draft loses none of its words.
 9. The amount or kind of white space between a draft's words never changes its crawl or its report.
 10. Every doubtful expansion is reported, and no other is called doubtful.
+11. No crawl is written for a draft that has a control character other than white space.
 
 ## Other rules
 

@@ -1,4 +1,4 @@
-// Turns what the operator typed into the single line that a crawl is.
+// Turns what the operator typed into the single line that a crawl is, and says if that can't air.
 part proofs/draft
 
 // Every character that Unicode says must end a line. Old Mac files end theirs with a lone CR, and
@@ -13,10 +13,11 @@ spec fn is_one_line(codes: [Int]) -> Bool {
 
 spec fn is_control(code: Int) -> Bool { code is 0x00..=0x1f | 0x7f..=0x9f }
 
-// One line, with no control character.
-pub spec fn is_clean_line(codes: [Int]) -> Bool {
-  is_one_line(codes) and every code in codes { not is_control(code) }
+spec fn has_no_controls(codes: [Int]) -> Bool {
+  every code in codes { not is_control(code) }
 }
+
+pub spec fn is_clean_line(codes: [Int]) -> Bool { is_one_line(codes) and has_no_controls(codes) }
 
 // Unicode's White_Space characters.
 spec fn is_white(code: Int) -> Bool {
@@ -53,6 +54,7 @@ pub spec fn single_spaced(words: [[Int]]) -> [Int] {
 // however it was spaced, and a file's last line ending doesn't count against the budget.
 pub fn as_one_line(typed: Str) -> Text {
   claim is_one_line(utf8_chars(result))
+  claim if has_no_controls(utf8_chars(typed)) { has_no_controls(utf8_chars(result)) }
 
   // No word is lost, added, changed, split or run into the next.
   claim words_of(utf8_chars(result)) == words_of(utf8_chars(typed.trim_prefix("\u{feff}")))
@@ -67,6 +69,7 @@ pub fn as_one_line(typed: Str) -> Text {
   for char in text.chars {
     invariant done + utf8_chars(_rest) == utf8_chars(text)
     invariant is_one_line(utf8_chars(joined))
+    invariant if has_no_controls(done) { has_no_controls(utf8_chars(joined)) }
     invariant words_of(utf8_chars(joined)) == words_of(done)
     invariant utf8_chars(joined) == single_spaced(words_of(done))
     invariant is_in_word == ends_in_word(done)
@@ -92,4 +95,38 @@ pub fn as_one_line(typed: Str) -> Text {
   }
 
   joined
+}
+
+// Why a joined draft can't go to air. Positions count characters from 1.
+pub type Refusal = control_character(char: Char, position: Int)
+
+pub fn Refusal.message(self) -> Text {
+  match self {
+    :control_character(char, position) =>
+      "the draft has control character U+{Int(char).hex(4).upper_ascii()} at character {position}"
+  }
+}
+
+// `joined` is what `as_one_line` gave, so its tabs and line breaks are spaces by now.
+pub fn refusal(joined: Str) -> Refusal? {
+  claim match result {
+    some(:control_character(char, position)) => utf8_chars(joined).get(position - 1) == Int(char)
+      and is_control(Int(char))
+      and has_no_controls(utf8_chars(joined)[..position - 1])
+    none => has_no_controls(utf8_chars(joined))
+  }
+
+  var position = 0
+  for char in joined.chars {
+    invariant 0 <= position <= utf8_chars(joined).size
+    invariant utf8_chars(_rest) == utf8_chars(joined)[position..]
+    invariant has_no_controls(utf8_chars(joined)[..position])
+
+    position += 1
+    if char is '\u{0}'..='\u{1f}' | '\u{7f}'..='\u{9f}' {
+      return :control_character(char, position)
+    }
+  }
+
+  none
 }

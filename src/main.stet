@@ -46,7 +46,9 @@ fn read_draft(file: cli.FileOrDash?) -> Text {
     fail Failure.bad_input("can't read the draft: {e}")
   }
 
-  draft.as_one_line(bytes.utf8() else fail Failure.bad_input("the draft isn't UTF-8"))
+  joined = draft.as_one_line(bytes.utf8() else fail Failure.bad_input("the draft isn't UTF-8"))
+  if draft.refusal(joined) is some(reason) { fail Failure.bad_input(reason.message()) }
+  joined
 }
 
 // Returns whether all of it was written, which `io.print_error` wouldn't say.

@@ -1,6 +1,6 @@
 // These tests run the real main on a simulated machine.
 import server/scenarios { CommandResult, run_command, start_command, write_file }
-import ./model { Row, Separator, Spelling, Term }
+import ./model { Control, Row, Separator, Spelling, Term, refused }
 import ./properties { chars_with }
 
 const desk_table = """
@@ -24,10 +24,6 @@ fn expand(typed: Str, budget: Int) -> CommandResult {
 fn expand_with(rows: [Str], typed: Str, budget: Int) -> CommandResult {
   write_file("rows.csv", "abbreviation,full,short\n{rows.join("\n")}\n")
   run_command("--table rows.csv --budget {budget}", input: typed)
-}
-
-fn refused(message: Str) -> CommandResult {
-  CommandResult { exit_code: 2, stderr: "crawl: {message}\n" }
 }
 
 test "the draft comes from a file or from standard input" with scenarios {
@@ -283,6 +279,13 @@ test "matches a plain model" (
 ) with scenarios {
   rows = drawn.map(row => Row { abbreviation: row.0.text, full: row.1.text, short: row.2.text })
   compare_with_model(rows, parts.map(part => "{part.0.text}{part.1.text}").join(""), squeeze)
+}
+
+test "matches a plain model on a draft with control characters" (
+  parts: List<(Spelling, Separator, Control?)>,
+) with scenarios {
+  typed = parts.map(part => "{part.0.text}{part.1.text}{part.2?.text else ""}").join("")
+  compare_with_model([], typed, 0)
 }
 
 test "matches a plain model on words in any case" (

@@ -28,6 +28,13 @@ pub table Separator | text: Str {
   quote             | "'"
 }
 
+pub table Control | text: Str {
+  null            | "\u{0}"
+  escape          | "\u{1b}"
+  next_line       | "\u{85}"
+  last            | "\u{9f}"
+}
+
 // Words as a desk might type them, on both sides of each part of the shorthand rule.
 pub data Term { stem: Stem, ending: Ending, casing: Casing }
 
@@ -218,8 +225,17 @@ fn is_shorthand(word: Str, rows: [Row]) -> Bool {
       and (word == unicode.upper(word) or not has_vowel or has_abbreviated_part(chars, rows)))
 }
 
+pub fn refused(message: Str) -> CommandResult {
+  CommandResult { exit_code: 2, stderr: "crawl: {message}\n" }
+}
+
 pub fn expected(typed: Str, typed_rows: [Row], budget: Int) -> CommandResult {
   chars = joined(typed).char_list()
+  if chars.find_where(char => unicode.category(char).label == "Cc") is some(at) {
+    code = Int(chars[at]).hex(4).upper_ascii()
+    return refused("the draft has control character U+{code} at character {at + 1}")
+  }
+
   rows = typed_rows.map(row => Row { ..row, abbreviation: joined(row.abbreviation) })
   found = find_uses(chars, rows)
   is_short = choose(chars, found, budget)
