@@ -244,6 +244,13 @@ test "every control character but white space is refused, and none of its neighb
   })
 }
 
+test "a draft that was lost doesn't blank the crawl" with scenarios {
+  with_tool(() => {
+    expect expand_with(road_rows, each("", " \r\n\t\u{200b}\n"), 80)
+      == refused("the draft is empty")
+  })
+}
+
 test "a crawl that can't be written isn't a success" with scenarios {
   with_tool(() => {
     process = start_command("-t desk.csv -b 80 draft.txt")
