@@ -1,6 +1,8 @@
 // Turns what the operator typed into the single line that a crawl is, and says if that can't air.
 part proofs/draft
 
+import unicode
+
 // Every character that Unicode says must end a line. Old Mac files end theirs with a lone CR, and
 // text that's pasted from a word processor may use a vertical tab or U+2028.
 pub fn is_line_break(char: Char) -> Bool {
@@ -95,6 +97,17 @@ pub fn as_one_line(typed: Str) -> Text {
   }
 
   joined
+}
+
+// Pasted text often brings a format character with it, such as a byte order mark.
+pub fn is_padding(char: Char) -> Bool { char.is_space() or unicode.category(char) is :format }
+
+// Whether a viewer would see nothing of it. That goes for a draft and for a cell of the table.
+pub fn is_blank(text: Str) -> Bool {
+  claim if is_only_spacing(utf8_chars(text)) { result }
+
+  prove text.chars.remaining() == text.char_list()
+  text.chars.all(char => is_padding(char) or unicode.is_default_ignorable(char))
 }
 
 // Why a joined draft can't go to air. Positions count characters from 1.

@@ -67,7 +67,7 @@ fn read_entries(text: Str) -> List<Entry> {
     invariant every entry in entries { first_lines.has(entry.abbreviation) }
 
     // A spreadsheet saves an empty row as a line of commas.
-    if rows.row.all(cell => is_blank(cell)) { continue }
+    if rows.row.all(cell => draft.is_blank(cell)) { continue }
 
     line = rows.line
     if rows.row.size != headings.size { fail csv.ParseError { line, kind: :wrong_cell_count } }
@@ -101,7 +101,7 @@ fn checked_cell(cell: Str, line: Int, column: Str) -> Text {
     is_good_cell(result) and not draft.is_only_spacing(utf8_chars(result))
   }
 
-  if is_blank(cell) { fail TableError.blank_cell(line, column) }
+  if draft.is_blank(cell) { fail TableError.blank_cell(line, column) }
   if cell.has_controls() or cell.char_list().any(draft.is_line_break) {
     fail TableError.control_character(line, column)
   }
@@ -109,14 +109,4 @@ fn checked_cell(cell: Str, line: Int, column: Str) -> Text {
   cell
 }
 
-fn without_padding(cell: Str) -> Str { unicode.trim_where(cell, is_padding) }
-
-// Pasted text often brings a format character with it, such as a byte order mark.
-fn is_padding(char: Char) -> Bool { char.is_space() or unicode.category(char) is :format }
-
-fn is_blank(cell: Str) -> Bool {
-  claim if draft.is_only_spacing(utf8_chars(cell)) { result }
-
-  prove cell.chars.remaining() == cell.char_list()
-  cell.chars.all(char => is_padding(char) or unicode.is_default_ignorable(char))
-}
+fn without_padding(cell: Str) -> Str { unicode.trim_where(cell, draft.is_padding) }

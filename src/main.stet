@@ -150,6 +150,13 @@ claim before crawl.fit(drafted, hits, max_chars) {
     and any search.find_hits(searched, _) returned found { searched == drafted and found == hits }
 }
 
+// Nothing is written for a draft that's blank or has a control character.
+claim before io.write_stdout(_) {
+  any crawl.fit(drafted, _, _) returned _ {
+    not draft.is_blank(drafted) and draft.is_clean_line(utf8_chars(drafted))
+  }
+}
+
 // There's one report, and it's about that search and that crawl.
 claim before report.lines(drafted, entries, hits, fitted, max_chars) {
   report.lines never called

@@ -251,6 +251,16 @@ test "a draft that was lost doesn't blank the crawl" with scenarios {
   })
 }
 
+test "a draft that a viewer couldn't see is refused, but not one with a single mark"
+    with scenarios {
+  with_tool(() => {
+    chars = chars_with(each("White_Space", "Default_Ignorable_Code_Point", "Format"))
+    unseen = chars.map(char => "{char}").join(each("", " "))
+    expect expand(unseen, 80) == refused("the draft is empty")
+    expect expand("{unseen}.{unseen}", 100_000).exit_code == 0
+  })
+}
+
 test "a crawl that can't be written isn't a success" with scenarios {
   with_tool(() => {
     process = start_command("-t desk.csv -b 80 draft.txt")

@@ -231,6 +231,7 @@ pub fn refused(message: Str) -> CommandResult {
 
 pub fn expected(typed: Str, typed_rows: [Row], budget: Int) -> CommandResult {
   chars = joined(typed).char_list()
+  if chars.is_empty() { return refused("the draft is empty") }
   if chars.find_where(char => unicode.category(char).label == "Cc") is some(at) {
     code = Int(chars[at]).hex(4).upper_ascii()
     return refused("the draft has control character U+{code} at character {at + 1}")
