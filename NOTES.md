@@ -3,7 +3,6 @@
 ## Open questions
 
 - **Should a compound be noticed across an accent, an invisible character or another kind of hyphen?** The rule names only `/`, `-` and a letter, and a character is a code point. So N isn't doubtful in CAFÉ-N if the É is an E with a separate accent, nor beside a non-breaking hyphen (U+2011), nor with a direction mark between it and its slash.
-- **Should an empty draft be refused?** It gives an empty line and exit code 0, which may be how a desk clears the crawl. But so does a draft that was lost on its way, as when the program that pipes it dies.
 - **What counts as shorthand that isn't recognized?** Crawls are often typed all in capitals, so spelling alone can't tell CNTY from POLK. A missed abbreviation costs more than a false alarm, so every word in capitals is listed unless it's known to be plain. README.md has the whole rule. The words of the full forms count as plain, so a full form such as US HWY 9 stops Hwy from being listed anywhere.
 - **May a short form be longer than its full form?** The spec doesn't forbid it, so the table may have one, and it's never used to make room. But when nothing fits, the spec says to write every entry short, so it's used then, and the overrun is that of the text as written.
 - **Does "the longest entry that fits" mean that it fits the budget?** It's read as fitting the draft's words. The budget chooses between an entry's two forms, and never between entries.
@@ -22,7 +21,7 @@
 8. The crawl is one line, and joining the draft loses none of its words.
 9. The amount or kind of white space between a draft's words never changes its crawl or its report.
 10. Every doubtful expansion is reported, and no other is called doubtful.
-11. No crawl is written for a draft that has a control character other than white space.
+11. No crawl is written for a draft that's blank or has a control character other than white space.
 
 ## Other rules
 
@@ -42,4 +41,4 @@
 - Invisible characters are ignored in guessing at shorthand, but not in matching. So EVAC with a soft hyphen inside it is listed, and isn't expanded.
 - Only an ASCII word is listed for having no vowel.
 - A table is refused if it repeats an abbreviation or one of its three columns, if a row has more or fewer cells than the first, or if one of a row's three cells is blank or has a line break, a tab or another control character. U+2028 and U+2029 are line breaks too. Cells are trimmed, column names may be in any case and order, and other columns and empty rows are ignored.
-- A cell that has only spaces and invisible characters is blank. Format characters around an abbreviation, such as a byte order mark or a direction mark, are trimmed too.
+- A cell or a draft that has only white space and invisible characters is blank. Format characters around an abbreviation, such as a byte order mark or a direction mark, are trimmed too.

@@ -8,7 +8,7 @@ It reads the draft from the file DRAFT, or from standard input. The text for air
 
 The draft is first joined: each run of Unicode white space, line breaks included, becomes one ordinary space, with none at either end. Matching, the budget and the report's positions all go by that joined draft.
 
-A draft is refused if it has a control character (U+0000 to U+001F, or U+007F to U+009F) other than white space. The message names the first, as in `control character U+0008 at character 11`. Direction marks air as typed.
+A draft is refused if it has a control character (U+0000 to U+001F, or U+007F to U+009F) other than white space. The message names the first, as in `control character U+0008 at character 11`. Direction marks air as typed. A draft that's blank, with only white space and invisible characters, is refused too, with `the draft is empty`.
 
     $ echo 'SVR TSTM WRNG. EVAC RTE 9 IMMED' | out/crawl --table examples/desk.csv --budget 80
     SEVERE THUNDERSTORM WARNING. EVACUATE ROUTE 9 IMMEDIATELY
@@ -69,7 +69,7 @@ This is a guess. In a draft that's all capitals it also lists names and less com
 Proved, for every draft, table and budget:
 
 - **Joining.** The joined draft is the words that were typed, in order, with one ordinary space between them and nothing else. None is lost, changed, split or run into the next, though a byte order mark at the start is dropped. So the spacing between them can't change the crawl or the report.
-- **Control characters.** No crawl is written if the joined draft has one, and no crawl has one. The character and the position that go into the message are those of the first.
+- **Refusing a draft.** No crawl is written if the joined draft is blank or has a control character, and no crawl has one. The character and the position that go into the message are those of the first. Which invisible characters count as blank is only tested.
 - **Word edges.** An ASCII letter or digit always carries a word on, and so does an apostrophe, a backtick or a period between two of those. In ASCII text, every other character and each end of the draft sets a word apart.
 - **Matching.** Each abbreviation that's expanded stands as a whole word, and is the longest entry that does so at that place. None that stands as a whole word is missed, unless it starts inside an earlier one.
 - **The text for air** is the joined draft with each of those abbreviations replaced by its own full or short form, and nothing else changed. So an expansion is never expanded again.
@@ -86,6 +86,6 @@ Only tested:
 - **Where a word ends beside a character that isn't ASCII.** Every character in Unicode is tried, at the edge of a word and inside one, and so is every emoji character with its selectors.
 - **The guess at what's shorthand.** It's tried on every two-letter ending of a number and every letter as a vowel, and is compared with a plain model on words in any case.
 - **That good input is accepted and read rightly:** the options, the draft, the table's rows and cells, and that a table can be searched at all.
-- **That bad input is refused:** that a bad command line exits with 2, and that a cell with only invisible characters counts as blank.
+- **That bad input is refused:** that a bad command line exits with 2, the wording of a refusal, and that a cell or a draft with only invisible characters counts as blank.
 
 The tests also compare the whole command with a plain model on generated tables and drafts, and run the built program on 50,000 entries and 500,000 abbreviations.

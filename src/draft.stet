@@ -111,10 +111,11 @@ pub fn is_blank(text: Str) -> Bool {
 }
 
 // Why a joined draft can't go to air. Positions count characters from 1.
-pub type Refusal = control_character(char: Char, position: Int)
+pub type Refusal = blank | control_character(char: Char, position: Int)
 
 pub fn Refusal.message(self) -> Text {
   match self {
+    :blank => "the draft is empty"
     :control_character(char, position) =>
       "the draft has control character U+{Int(char).hex(4).upper_ascii()} at character {position}"
   }
@@ -123,11 +124,14 @@ pub fn Refusal.message(self) -> Text {
 // `joined` is what `as_one_line` gave, so its tabs and line breaks are spaces by now.
 pub fn refusal(joined: Str) -> Refusal? {
   claim match result {
+    some(:blank) => is_blank(joined)
     some(:control_character(char, position)) => utf8_chars(joined).get(position - 1) == Int(char)
       and is_control(Int(char))
       and has_no_controls(utf8_chars(joined)[..position - 1])
-    none => has_no_controls(utf8_chars(joined))
+    none => not is_blank(joined) and has_no_controls(utf8_chars(joined))
   }
+
+  if is_blank(joined) { return :blank }
 
   var position = 0
   for char in joined.chars {

@@ -40,7 +40,9 @@ fn read_table(file: cli.File) -> List<Entry> {
 }
 
 fn read_draft(file: cli.FileOrDash?) -> Text {
-  claim if succeeds { draft.is_clean_line(utf8_chars(result)) }
+  claim if succeeds {
+    draft.is_clean_line(utf8_chars(result)) and not draft.is_blank(result)
+  }
 
   bytes = io.reader_or_stdin(file?.path()).read_all() catch e {
     fail Failure.bad_input("can't read the draft: {e}")

@@ -34,7 +34,7 @@ test "the draft comes from a file or from standard input" with scenarios {
     expect expand("EVAC RTE 9\r\n", 16) == aired
     expect expand("SVR TSTM\nWRNG\n", 80)
       == CommandResult { stdout: "SEVERE THUNDERSTORM WARNING\n" }
-    expect expand("", 0) == CommandResult { stdout: "\n" }
+    expect expand("", 0) == refused("the draft is empty")
   })
 }
 
