@@ -156,6 +156,13 @@ test "an emoji keeps its selector, and a form keeps its direction marks" {
     == [Entry { abbreviation: "⚠\u{fe0f}", full: "WARNING\u{200e}", short: "!" }]
 }
 
+test "both forms keep every format character, at either end" {
+  for char in chars_with("Format") {
+    (full, short) = ("{char}ROUTE{char}", "{char}RT{char}")
+    expect parse("{header}RTE, {full} , {short} ") == [Entry { abbreviation: "RTE", full, short }]
+  }
+}
+
 test "no kind of line break or control character gets into a cell" {
   char = each("\r", "\t", "\u{b}", "\u{1b}", "\u{85}", "\u{2028}", "\u{2029}")
   expect parse("{header}\"R{char}TE\",ROUTE,RT") fails :control_character(2, "abbreviation")

@@ -200,6 +200,16 @@ test "a direction mark goes to air, but can't reorder a line of the report" with
   })
 }
 
+test "a form airs with its direction marks" with scenarios {
+  with_tool(() => {
+    short = "\u{200e}LEAVE\u{200e}"
+    expect expand_with(["EVAC,EVACUATE,{short}"], "EVAC NOW\n", 11) == CommandResult {
+      stdout: "{short} NOW\n",
+      stderr: "fallback at character 1: EVAC is written as \"\u{fffd}LEAVE\u{fffd}\", not \"EVACUATE\"\n",
+    }
+  })
+}
+
 test "bad input puts nothing on air" with scenarios {
   with_tool(() => {
     write_file("twice.csv", "{desk_table}\nRTE,RATE,RT")
