@@ -141,6 +141,13 @@ test "unrecognized shorthand is listed, and airs as it was typed" with scenarios
   })
 }
 
+test "a number from an abbreviation isn't shorthand when it's run into a word" with scenarios {
+  with_tool(() => {
+    expect expand_with(["RTE 9,COAST ROAD,COAST RD"], "Use exit 9.Avoid RTE 9\n", 80)
+      == CommandResult { stdout: "Use exit 9.Avoid COAST ROAD\n" }
+  })
+}
+
 const road_rows: List<Str> = [
   "N,NORTH,N", "NB,NORTHBOUND,NORTH", "SB,SOUTHBOUND,SOUTH", "RTE,ROUTE,RT", "EVAC,EVACUATE,LEAVE",
 ]

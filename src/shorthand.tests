@@ -63,6 +63,14 @@ test "an abbreviation that touches a number is listed" {
   expect listed("Go {word} now") == word
 }
 
+test "no number, ordinal or time in an abbreviation gets another word listed" {
+  number = each("9", "101", "٣", "5TH", "9PM")
+  vocabulary = Vocabulary([Entry { abbreviation: "RTE {number}", full: "-", short: "-" }])
+  word = each("{number}.Avoid", "exit.{number}", "exit’{number}s")
+  expect not vocabulary.is_shorthand(word)
+  expect vocabulary.is_shorthand(word.replace(number, "Rte"))
+}
+
 test "no invisible character changes whether a word is listed" {
   vocabulary = Vocabulary(glossary.parse(desk_table))
   (front, back) = each(("ev", "ac"), ("cn", "ty"), ("NO", "W"), ("5", "TH"), ("Bo", "one"))
