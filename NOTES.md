@@ -3,11 +3,7 @@
 ## Open questions
 
 - **Should a compound be noticed across an accent, an invisible character or another kind of hyphen?** The rule names only `/`, `-` and a letter, and a character is a code point. So N isn't doubtful in CAFÉ-N if the É is an E with a separate accent, nor beside a non-breaking hyphen (U+2011), nor with a direction mark between it and its slash.
-- **What counts as shorthand that isn't recognized?** Crawls are often typed all in capitals, so spelling alone can't tell CNTY from POLK. A missed abbreviation costs more than a false alarm, so every word in capitals is listed unless it's known to be plain. README.md has the whole rule. The words of the full forms count as plain, so a full form such as US HWY 9 stops Hwy from being listed anywhere.
-- **May a short form be longer than its full form?** The spec doesn't forbid it, so the table may have one, and it's never used to make room. But when nothing fits, the spec says to write every entry short, so it's used then, and the overrun is that of the text as written.
-- **Does "the longest entry that fits" mean that it fits the budget?** It's read as fitting the draft's words. The budget chooses between an entry's two forms, and never between entries.
-- **What is a character?** A Unicode code point. A letter typed with a separate combining accent counts as two, so the count is never below what a viewer sees.
-- **Should a crawl air when its report can't be written?** It's written anyway, and the exit code is 4 in place of 0, so the caller decides. One that airs only on 0 would hold an alert back when the log disk is full, so it should accept 4 too. An overrun is still 1, with or without its report.
+- **Should an invisible character between an entry's words hide it?** A zero-width space or a direction mark isn't white space, so joining keeps it. With one beside the space in ST LOUIS, and a row for ST, that airs as STREET LOUIS, and nothing is reported.
 
 ## Rules that must always hold
 
@@ -25,6 +21,11 @@
 
 ## Other rules
 
+- A character is a Unicode code point. A letter typed with a separate combining accent counts as two, so the count is never below what a viewer sees.
+- "The longest entry that fits" is the longest that fits the draft's words. The budget chooses between an entry's two forms, and never between entries.
+- A short form may be longer than its full form, and is then never used to make room. But when nothing fits it's written like every other short form, and the overrun is that of the text as written.
+- A crawl is written even if its report can't be, and the exit code is then 4 in place of 0, whichever kind of line was lost. A caller that airs only on 0 should accept 4 too. An overrun is still 1, with or without its report.
+- A missed abbreviation costs more than a false alarm, so every word in capitals is listed as shorthand unless it's known to be plain. The words of the full forms count as plain. README.md has the whole rule.
 - Positions in the report count characters from 1 in the joined draft. The line ending after the output doesn't count against the budget.
 - In the report, a mark that changes the direction of text is shown as U+FFFD.
 - Of two entries that overlap, the one that starts earlier wins, even if it's shorter.

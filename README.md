@@ -60,7 +60,8 @@ This is a guess. It lists some expansions that are right, as in NB-ONLY. It miss
 A word that wasn't expanded is listed if it's all in capitals, has none of the vowels A, E, I, O and U, or is a word of an abbreviation that's in the wrong case or run into something else, as in Rte9, RTEs and now.EVAC. It airs as it was typed. These are never listed:
 
 - numbers, ordinals and times, such as 9, 5TH and 9PM
-- the common words in [src/plain_words.txt](src/plain_words.txt), and the words of the table's full forms
+- the common words in [src/plain_words.txt](src/plain_words.txt)
+- the words of the table's full forms, even shorthand such as the HWY in a full form US HWY 9, wherever in the draft it stands
 
 This is a guess. In a draft that's all capitals it also lists names and less common words, and it misses shorthand such as "Brdge" that has small letters and a vowel. To stop a name from being listed, give it a row, such as `POLK,POLK,POLK`.
 
