@@ -29,6 +29,7 @@ spec fn is_letter(found: Int?) -> Bool {
     and unicode.is_letter(char)
 }
 
+// Whether a slash or a hyphen joins the hit to a letter that's part of no hit.
 pub fn is_joined(draft: Str, hits: [Hit], hit: Hit) -> Bool {
   proved require search.are_in_order(draft, hits), hits.has(hit)
   claim result == touches_a_word(draft, hits, hit)
@@ -57,14 +58,11 @@ fn is_joined_after(draft: Str, hits: [Hit], end: Size) -> Bool {
   unicode.is_letter(char) and not is_matched(draft, hits, end + 1)
 }
 
-// Whether the byte at `at` is part of a hit.
+// Whether the byte at `at` is part of a hit. The draft's hits are in order, so only the first that
+// ends after it can hold it.
 fn is_matched(draft: Str, hits: [Hit], at: Int) -> Bool {
   proved require search.are_in_order(draft, hits)
   claim result == is_in_a_hit(hits, at)
-
-  prove every later in 0..hits.size {
-    every earlier in 0..later { hits[earlier].end <= hits[later].start }
-  }
 
   hits.get(hits.partition_point(hit => hit.end <= at)) is some(hit) and hit.start <= at
 }

@@ -56,14 +56,16 @@ pub spec fn single_spaced(words: [[Int]]) -> [Int] {
 // however it was spaced, and a file's last line ending doesn't count against the budget.
 pub fn as_one_line(typed: Str) -> Text {
   claim is_one_line(utf8_chars(result))
+
+  // An abbreviation that was a good cell is still one when it's joined.
   claim if has_no_controls(utf8_chars(typed)) { has_no_controls(utf8_chars(result)) }
+  claim if result.is_empty() { is_only_spacing(utf8_chars(typed)) }
 
   // No word is lost, added, changed, split or run into the next.
   claim words_of(utf8_chars(result)) == words_of(utf8_chars(typed.trim_prefix("\u{feff}")))
 
-  // So the spacing that was typed can't change anything that's done with the result.
+  // The result depends on those words alone, and not on how they were spaced.
   claim utf8_chars(result) == single_spaced(words_of(utf8_chars(result)))
-  claim if result.is_empty() { is_only_spacing(utf8_chars(typed)) }
 
   var joined = "", is_in_word = false
   text = typed.trim_prefix("\u{feff}")
@@ -135,9 +137,7 @@ pub fn refusal(joined: Str) -> Refusal? {
 
   var position = 0
   for char in joined.chars {
-    invariant 0 <= position <= utf8_chars(joined).size
     invariant utf8_chars(_rest) == utf8_chars(joined)[position..]
-    invariant has_no_controls(utf8_chars(joined)[..position])
 
     position += 1
     if char is '\u{0}'..='\u{1f}' | '\u{7f}'..='\u{9f}' {

@@ -127,9 +127,7 @@ fn doubts(draft: Str, hits: [Hit], fitted: Crawl) -> List<Notice> {
 
   var notices = List<Notice>()
   for index, hit in hits {
-    invariant are_in_order(draft, notices)
     invariant if notices.last() is some(last) { last.start <= search.gap_start(hits, index) }
-    invariant notice_lines(draft, notices) == doubtful_lines(draft, hits, fitted.forms, index)
 
     entry = hit.entry
     aired: Str = if fitted.forms[index] is :full { entry.full } else { entry.short }
