@@ -2,22 +2,23 @@
 
 ## Open questions
 
-- **Should a compound be noticed across an accent, an invisible character or another kind of hyphen?** The rule names only `/`, `-` and a letter, and a character is a code point. So N isn't doubtful in CAFÉ-N if the É is an E with a separate accent, nor beside a non-breaking hyphen (U+2011), nor with a direction mark between it and its slash.
-- **Should an invisible character between an entry's words hide it?** A zero-width space or a direction mark isn't white space, so joining keeps it. With one beside the space in ST LOUIS, and a row for ST, that airs as STREET LOUIS, and nothing is reported.
+- **Should a page that a viewer can't see be avoided?** A zero-width space or a direction mark that stands alone between two spaces is a word of the joined draft, and the spaces beside it are breaks. So it can end up on a page of its own, which shows only its label.
 
 ## Rules that must always hold
 
 1. An abbreviation is expanded only where it stands as a whole word. EVAC is never found inside EVACUEE.
 2. Where several entries stand at the same place, the longest wins, and no abbreviation is passed over unless it starts inside an earlier one.
-3. What goes to air is the joined draft with each abbreviation replaced by one of its own two forms. Nothing else changes, and an expansion is never expanded again.
-4. If any choice of full and short forms fits the budget, the crawl fits it.
-5. Later expansions fall back before earlier ones, and falling back stops as soon as the crawl fits.
-6. If nothing fits, every entry is short, nothing is cut off, and the overrun is reported to the character.
+3. What goes to air is the joined draft with each abbreviation replaced by one of its own two forms. Nothing else changes, and an expansion is never expanded again. A crawl of several pages is that text once its labels are taken off and its pages are joined by single spaces.
+4. If any choice of forms and breaks fits within the pages allowed, every page fits the budget, label included, and no choice takes fewer pages.
+5. Later expansions fall back before earlier ones, and falling back stops as soon as the crawl fits on that fewest number of pages.
+6. If nothing fits, every entry is short, nothing is cut off, and each page's overrun is reported to the character.
 7. The desk is told of every fallback and doubtful expansion, and of any shorthand that wasn't recognized. If it can't be, the exit code isn't 0.
-8. The crawl is one line, and joining the draft loses none of its words.
+8. Each page is one line, and joining the draft loses none of its words.
 9. The amount or kind of white space between a draft's words never changes its crawl or its report.
 10. Every doubtful expansion is reported, and no other is called doubtful.
 11. No crawl is written for a draft that's blank or has a control character other than white space.
+12. A page breaks only at a space of the joined draft, and never inside a matched abbreviation or its expansion, or between a digit and a letter.
+13. Without `--pages`, with `--pages 1`, or if the crawl fits one line or has no break, it's one line with no label, and its report names no page.
 
 ## Other rules
 
@@ -34,7 +35,7 @@
 - Invisible characters, such as the soft hyphen, the zero-width joiner and variation selectors, are ignored in deciding where a word ends. A zero-width space does end one.
 - An emoji is no part of a word, though a keycap's digit carries on a word that's right before it.
 - Accents aren't normalized, so the table and the draft have to encode them the same way.
-- Once a later expansion has fallen back it stays short, even if an earlier fallback then leaves room for it.
+- Once a later expansion has fallen back it stays short, even if an earlier fallback then leaves room for it, or its own page had room all along.
 - An entry whose two forms are the same text is never listed as a fallback.
 - An expansion airs as it was typed if its form is the same text as its abbreviation in the joined draft. So an N that falls back to N isn't doubtful.
 - A plain word is still plain with 'S after it, or with S if it has at least three letters and that doesn't make it a word of an abbreviation.
@@ -43,3 +44,5 @@
 - Only an ASCII word is listed for having no vowel.
 - A table is refused if it repeats an abbreviation or one of its three columns, if a row has more or fewer cells than the first, or if one of a row's three cells is blank or has a line break, a tab or another control character. U+2028 and U+2029 are line breaks too. Cells are trimmed, column names may be in any case and order, and other columns and empty rows are ignored.
 - A cell or a draft that has only white space and invisible characters is blank. Format characters around an abbreviation, such as a byte order mark or a direction mark, are trimmed too.
+- Only the two characters right beside a space decide whether it's a break or a sentence end. A separate accent or an invisible character is neither a letter nor a digit, so a page may break in CAFÉ 9 if the É is an E with a separate accent.
+- A page takes at least as far as its first break even if the budget has no room for its label.
