@@ -45,7 +45,7 @@ fn is_joined_before(draft: Str, hits: [Hit], start: Size) -> Bool {
   if before.next_back() is not some('/' | '-') { return false }
   char = before.next_back() else return false
   proof utf8_chars_cut(draft.bytes[..start - 1], before.size)
-  unicode.is_letter(char) and not is_matched(draft, hits, start - 2)
+  unicode.is_letter(char) and not search.is_matched(draft, hits, start - 2)
 }
 
 fn is_joined_after(draft: Str, hits: [Hit], end: Size) -> Bool {
@@ -55,14 +55,5 @@ fn is_joined_after(draft: Str, hits: [Hit], end: Size) -> Bool {
   var after = draft[end..]
   if after.next_char() is not some('/' | '-') { return false }
   char = after.next_char() else return false
-  unicode.is_letter(char) and not is_matched(draft, hits, end + 1)
-}
-
-// Whether the byte at `at` is part of a hit. The draft's hits are in order, so only the first that
-// ends after it can hold it.
-fn is_matched(draft: Str, hits: [Hit], at: Int) -> Bool {
-  proved require search.are_in_order(draft, hits)
-  claim result == is_in_a_hit(hits, at)
-
-  hits.get(hits.partition_point(hit => hit.end <= at)) is some(hit) and hit.start <= at
+  unicode.is_letter(char) and not search.is_matched(draft, hits, end + 1)
 }

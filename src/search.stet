@@ -46,6 +46,15 @@ pub spec fn is_in_a_hit(hits: [Hit], at: Int) -> Bool {
   any hit in hits { hit.start <= at < hit.end }
 }
 
+// Whether the byte at `at` is part of a hit. The draft's hits are in order, so only the first that
+// ends after it can hold it.
+pub fn is_matched(draft: Str, hits: [Hit], at: Int) -> Bool {
+  proved require are_in_order(draft, hits)
+  claim result == is_in_a_hit(hits, at)
+
+  hits.get(hits.partition_point(hit => hit.end <= at)) is some(hit) and hit.start <= at
+}
+
 pub spec fn none_starts_in(draft: Str, entries: [Entry], from: Int, to: Int) -> Bool {
   every at in from..to {
     every entry in entries { not stands_at(draft, entry.abbreviation, at) }
