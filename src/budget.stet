@@ -49,9 +49,7 @@ pub fn choose_forms(savings: [Int], excess: Int) -> List<Form>? {
     left -= max(savings[cut], 0)
   }
 
-  forms = List.filled_by(savings.size, index => {
-    if index >= cut and savings[index] > 0 { Form.short } else { Form.full }
-  })
+  forms = short_from(savings, cut)
 
   // From the cut on, these forms save all that can be saved.
   prove every count in cut..=savings.size {
@@ -59,6 +57,13 @@ pub fn choose_forms(savings: [Int], excess: Int) -> List<Form>? {
   }
 
   forms
+}
+
+// The forms when every expansion from `cut` on falls back, if that makes it shorter.
+pub fn short_from(savings: [Int], cut: Int) -> List<Form> {
+  List.filled_by(savings.size, index => {
+    if index >= cut and savings[index] > 0 { Form.short } else { Form.full }
+  })
 }
 
 spec fn most_saved(savings: [Int], count: Int) -> Int {

@@ -1,4 +1,4 @@
-// Writes the text for air, within its budget if it can be.
+// Writes the text for air, and fits it to one line of the budget if it can.
 part proofs/crawl
 
 import ./budget { Form }
@@ -74,7 +74,7 @@ pub fn fit(draft: Str, hits: [Hit], max_chars: Size) -> Crawl {
 
   all_full = List.filled(hits.size, Form.full)
   excess = write(draft, hits, all_full).char_count() - max_chars
-  savings = hits.map(hit => hit.entry.full.char_count() - hit.entry.short.char_count())
+  savings = savings_of(hits)
   forms = budget.choose_forms(savings, excess) else List.filled(hits.size, Form.short)
   text = write(draft, hits, forms)
 
@@ -97,18 +97,36 @@ pub fn fit(draft: Str, hits: [Hit], max_chars: Size) -> Crawl {
   Crawl { overrun: max(text.char_count() - max_chars, 0), text, forms }
 }
 
+// The number of characters by which each hit's short form is shorter than its full form.
+pub fn savings_of(hits: [Hit]) -> List<Int> {
+  hits.map(hit => hit.entry.full.char_count() - hit.entry.short.char_count())
+}
+
 fn write(draft: Str, hits: [Hit], forms: [Form]) -> Text {
   proved require search.are_in_order(draft, hits), forms.size == hits.size
   claim result.bytes == aired(draft, hits, forms)
   claim if are_clean_lines(draft, hits) { is_clean_line(utf8_chars(result)) }
 
-  var text = "", at = 0
-  for index, hit in hits {
-    invariant at == gap_start(hits, index) and draft.is_boundary(at)
-    invariant text.bytes == aired_through(draft, hits, forms, index)
-    invariant if are_clean_lines(draft, hits) { is_clean_line(utf8_chars(text)) }
+  var text = ""
+  add_aired(edit text, draft, hits, forms, 0, draft.size, first_hit: 0)
+  text
+}
 
-    proof stays_clean(text, draft, at, hit.start)
+// Adds what airs for `draft[start..end]`, which has `first_hit` hits before it and cuts none in
+// two.
+pub fn add_aired(
+  edit text: Text,
+  draft: Str,
+  hits: [Hit],
+  forms: [Form],
+  start: Size,
+  end: Size,
+  first_hit: Size,
+) {
+  proved require search.are_in_order(draft, hits), forms.size == hits.size
+
+  var at = start, index = first_hit
+  while hits.get(index) is some(hit) and hit.end <= end {
     text.add(draft[at..hit.start])
     match forms[index] {
       :full => text.add(hit.entry.full)
@@ -116,11 +134,10 @@ fn write(draft: Str, hits: [Hit], forms: [Form]) -> Text {
     }
 
     at = hit.end
+    index += 1
   }
 
-  proof stays_clean(text, draft, at, draft.size)
-  text.add(draft[at..])
-  text
+  text.add(draft[at..end])
 }
 
 // The same forms, but full up to and including the one at `last`.
