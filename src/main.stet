@@ -1,4 +1,4 @@
-// crawl --table FILE --budget N [DRAFT]
+// crawl --table FILE --budget N [--pages M] [DRAFT]
 //
 // Writes the text for air to standard output, and what the desk should know to standard error.
 must be proved
@@ -11,18 +11,20 @@ import system
 import ./crawl
 import ./draft
 import ./glossary { Entry }
+import ./paging { PageCount }
 import ./report
 import ./search
 
 // Expands the abbreviations in an alert crawl, and keeps it within its character budget.
 data Options {
   table: cli.File,         // a CSV file with the columns abbreviation, full and short
-  budget: Size,            // the most characters that the crawl may have
+  budget: Size,            // the most characters that the crawl, or each page of it, may have
+  pages: PageCount = 1,    // the most pages that the crawl may take
   draft: cli.FileOrDash?,  // the drafted crawl, which is otherwise read from standard input
 }
 
 Options is cli.Cli {
-  table as "-t --table FILE", budget as "-b --budget N", draft as "DRAFT"
+  table as "-t --table FILE", budget as "-b --budget N", pages as "--pages M", draft as "DRAFT"
 }
 
 // The ways that a run can fail. Each one holds the message for the user.
@@ -85,15 +87,16 @@ fn run(options: Options) -> Outcome {
   }
 
   prove crawl.are_clean_lines(drafted, hits)
-  fitted = crawl.fit(drafted, hits, options.budget)
+  fitted = paging.fit(drafted, hits, options.budget, options.pages)
 
-  io.write_stdout("{fitted.text}\n") catch e {
+  io.write_stdout("{fitted.lines.join("\n")}\n") catch e {
     fail Failure.lost_output("the crawl wasn't written in full: {e}")
   }
 
   is_reported = print_report(report.lines(drafted, entries, hits, fitted, options.budget))
 
-  if fitted.overrun > 0 { :overrun } else if is_reported { :fits } else { :lost_report }
+  is_too_long = fitted.lines.any(line => line.char_count() > options.budget)
+  if is_too_long { :overrun } else if is_reported { :fits } else { :lost_report }
 }
 
 fn report_error(exit_code: u8, message: Str) -> u8 {
@@ -145,16 +148,18 @@ claim before search.find_hits(drafted, entries) {
   }
 }
 
-// Its hits are fitted once, to the budget that was asked for.
-claim before crawl.fit(drafted, hits, max_chars) {
-  crawl.fit never called
-    and (any cli.read<Options>(_, _, _, _, _) returned options { max_chars == options.budget })
+// Its hits are fitted once, to the budget and the pages that were asked for.
+claim before paging.fit(drafted, hits, max_chars, max_pages) {
+  paging.fit never called
+    and (any cli.read<Options>(_, _, _, _, _) returned options {
+      max_chars == options.budget and max_pages == options.pages
+    })
     and any search.find_hits(searched, _) returned found { searched == drafted and found == hits }
 }
 
 // Nothing is written for a draft that's blank or has a control character.
 claim before io.write_stdout(_) {
-  any crawl.fit(drafted, _, _) returned _ {
+  any paging.fit(drafted, _, _, _) returned _ {
     not draft.is_blank(drafted) and draft.is_clean_line(utf8_chars(drafted))
   }
 }
@@ -165,7 +170,7 @@ claim before report.lines(drafted, entries, hits, fitted, max_chars) {
     and (any search.find_hits(searched, sought) returned found {
       searched == drafted and sought == entries and found == hits
     })
-    and any crawl.fit(written, expanded, budget) returned made {
+    and any paging.fit(written, expanded, budget, _) returned made {
       written == drafted and expanded == hits and budget == max_chars and made == fitted
     }
 }
@@ -198,11 +203,11 @@ spec fn is_report_intact() -> Bool {
   every Stderr.write(_) returned answer { answer is :done }
 }
 
-// Whether standard output has the fitted text, as one clean line, and nothing else.
+// Whether standard output has the fitted pages, each as one clean line, and nothing else.
 spec fn has_aired(fits: Bool) -> Bool {
-  any crawl.fit(_, _, max_chars) returned fitted {
-    io.printed() == fitted.text.bytes + "\n"
-      and draft.is_clean_line(utf8_chars(fitted.text))
-      and fits == (fitted.text.char_count() <= max_chars)
+  any paging.fit(_, _, max_chars, _) returned fitted {
+    io.printed() == fitted.lines.join("\n").bytes + "\n"
+      and (every line in fitted.lines { draft.is_clean_line(utf8_chars(line)) })
+      and fits == every line in fitted.lines { line.char_count() <= max_chars }
   }
 }

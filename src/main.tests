@@ -286,6 +286,131 @@ test "a crawl that can't be written isn't a success" with scenarios {
   })
 }
 
+const storm_table = """
+  abbreviation,full,short
+  SVR TSTM WRNG,SEVERE THUNDERSTORM WARNING,SEVERE T-STORM WARNING
+  TOR WRNG,TORNADO WARNING,TORNADO WARNING
+  EVAC,EVACUATE,LEAVE
+  IMMED,IMMEDIATELY,NOW
+  RTE,ROUTE,RT
+  CNTY,COUNTY,CO.
+  NB,NORTHBOUND,NORTH
+  ST.,SAINT,ST.
+  """
+
+fn expand_over(pages: Int, typed: Str, budget: Int) -> CommandResult {
+  write_file("storm.csv", storm_table)
+  run_command("--table storm.csv --budget {budget} --pages {pages}", input: typed)
+}
+
+test "a crawl that fits one line by falling back isn't paged" with scenarios {
+  with_tool(() => {
+    expect expand_over(3, "SVR TSTM WRNG. EVAC RTE 9 IMMED\n", 49) == CommandResult {
+      stdout: "SEVERE THUNDERSTORM WARNING. EVACUATE ROUTE 9 NOW\n",
+      stderr: "fallback at character 27: IMMED is written as \"NOW\", not \"IMMEDIATELY\"\n",
+    }
+  })
+}
+
+test "a page ends with its sentence, if the rest still fits" with scenarios {
+  with_tool(() => {
+    typed = "TOR WRNG. GO TO A BASEMENT IMMED\n"
+    expect expand_over(3, typed, 34).stdout
+      == "(1/2) TORNADO WARNING.\n(2/2) GO TO A BASEMENT IMMEDIATELY\n"
+    expect expand_over(3, typed, 33).stdout
+      == "(1/2) TORNADO WARNING. GO TO A\n(2/2) BASEMENT IMMEDIATELY\n"
+    expect expand_over(3, typed, each(33, 34)).exit_code == 0
+  })
+}
+
+test "the period of an abbreviation doesn't end a sentence" with scenarios {
+  with_tool(() => {
+    typed = "TOR WRNG! GO NOW! DO NOT WAIT\nSHELTER AT ST. PAUL HIGH SCHOOL GYM\n"
+    outcome = expand_over(4, typed, 40)
+    expect outcome.exit_code == 0
+    expect outcome.stdout == """
+      (1/3) TORNADO WARNING! GO NOW!
+      (2/3) DO NOT WAIT SHELTER AT SAINT PAUL
+      (3/3) HIGH SCHOOL GYM
+
+      """
+  })
+}
+
+const polk_draft = "TOR WRNG FOR POLK CNTY UNTIL 9 PM. EVAC RTE 9 NB IMMED\n"
+
+test "expansions fall back to save a page, and are listed by their place in the draft"
+    with scenarios {
+  with_tool(() => {
+    expect expand_over(9, polk_draft, 44) == CommandResult {
+      stdout: """
+        (1/2) TORNADO WARNING FOR POLK COUNTY
+        (2/2) UNTIL 9 PM. EVACUATE ROUTE 9 NORTH NOW
+
+        """,
+      stderr: """
+        fallback at character 47: NB is written as "NORTH", not "NORTHBOUND"
+        fallback at character 50: IMMED is written as "NOW", not "IMMEDIATELY"
+        unrecognized at character 14: POLK
+
+        """,
+    }
+  })
+}
+
+test "the last page allowed takes all that's left, and its overrun is reported" with scenarios {
+  with_tool(() => {
+    expect expand_over(2, polk_draft, 30) == CommandResult {
+      exit_code: 1,
+      stdout: "(1/2) TORNADO WARNING FOR POLK\n(2/2) CO. UNTIL 9 PM. LEAVE RT 9 NORTH NOW\n",
+      stderr: """
+        fallback at character 19: CNTY is written as "CO.", not "COUNTY"
+        fallback at character 36: EVAC is written as "LEAVE", not "EVACUATE"
+        fallback at character 41: RTE is written as "RT", not "ROUTE"
+        fallback at character 47: NB is written as "NORTH", not "NORTHBOUND"
+        fallback at character 50: IMMED is written as "NOW", not "IMMEDIATELY"
+        unrecognized at character 14: POLK
+        overrun on page 2: 12 characters over the budget of 30
+
+        """,
+    }
+  })
+}
+
+test "an expansion that's longer than a page overruns alone" with scenarios {
+  with_tool(() => {
+    outcome = expand_over(9, "NEW SVR TSTM WRNG FOR POLK CNTY\n", 27)
+    expect outcome.exit_code == 1
+    expect outcome.stdout == "(1/3) NEW\n(2/3) SEVERE T-STORM WARNING\n(3/3) FOR POLK CO.\n"
+    expect outcome.stderr.ends_with("POLK\noverrun on page 2: 1 character over the budget of 27\n")
+  })
+}
+
+test "each page that's too long is reported, but a crawl of one line names no page" with scenarios {
+  with_tool(() => {
+    expect expand_over(3, "Shelter in place", 10) == CommandResult {
+      exit_code: 1,
+      stdout: "(1/3) Shelter\n(2/3) in\n(3/3) place\n",
+      stderr: """
+        overrun on page 1: 3 characters over the budget of 10
+        overrun on page 3: 1 character over the budget of 10
+
+        """,
+    }
+
+    expect expand_over(1, "Shelter in place", 10) == expand("Shelter in place", 10)
+    expect expand_over(3, "Exit 9 closed", 10) == expand("Exit 9 closed", 10)
+  })
+}
+
+test "the number of pages is from 1 to 9" with scenarios {
+  with_tool(() => {
+    pages = each("10", "0", "-1", "2.5", "x")
+    outcome = run_command("-t desk.csv -b 80 --pages {pages} draft.txt")
+    expect outcome.exit_code == 2 and outcome.stdout == "" and outcome.stderr.contains("pages")
+  })
+}
+
 // The budget is drawn near the crawl's own length, since that's where the choice of forms matters.
 type Squeeze = Int where -2 <= it <= 12
 

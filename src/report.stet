@@ -1,8 +1,8 @@
 // Tells the desk what to look at before the crawl airs.
 import ./budget { Form }
 import ./compound
-import ./crawl { Crawl }
 import ./glossary { Entry }
+import ./paging { Paged }
 import ./search { Hit }
 import ./shorthand
 
@@ -39,25 +39,25 @@ spec fn doubtful_lines(draft: [u8], hits: [Hit], forms: [Form], count: Int) -> [
   earlier + [line_at(draft, start, "doubtful", message)]
 }
 
-spec fn overrun_lines(overrun: Int, max_chars: Int) -> [[u8]] {
-  if overrun == 1 {
-    return ["overrun: 1 character over the budget of {max_chars}"]
-  }
-
-  if overrun > 1 {
-    ["overrun: {overrun} characters over the budget of {max_chars}"]
-  } else {
-    []
-  }
+// A line for each of the first `count` pages that's too long. It names the page if there are
+// several.
+spec fn overrun_lines(pages: [Text], max_chars: Int, count: Int) -> [[u8]] {
+  if not (0 < count <= pages.size) { return [] }
+  earlier = overrun_lines(pages, max_chars, count - 1)
+  over = pages[count - 1].char_count() - max_chars
+  if over <= 0 { return earlier }
+  kind: [u8] = if pages.size == 1 { "overrun" } else { "overrun on page {count}" }
+  amount: [u8] = if over == 1 { "1 character" } else { "{over} characters" }
+  earlier + [kind + ": " + amount + " over the budget of {max_chars}"]
 }
 
 // Returns a line for each fallback, then for each doubtful expansion, then for each unrecognized
-// word, and then for any overrun.
+// word, and then for each page that overruns.
 pub fn lines(
   draft: Str,
   entries: [Entry],
   hits: [Hit],
-  fitted: Crawl,
+  fitted: Paged,
   max_chars: Size,
 ) -> List<Text> {
   proved require search.are_in_order(draft, hits), fitted.forms.size == hits.size
@@ -66,16 +66,27 @@ pub fn lines(
       + doubtful_lines(draft, hits, fitted.forms, hits.size)
       + shorthand.unrecognized(draft, entries, hits)
         .map(word => line_at(draft, word.start, "unrecognized", word.text))
-      + overrun_lines(fitted.overrun, max_chars)
+      + overrun_lines(fitted.lines, max_chars, fitted.lines.size)
 
   unrecognized = shorthand.unrecognized(draft, entries, hits)
     .map(word => Notice { start: word.start, kind: "unrecognized", message: word.text })
-  var report = with_positions(draft, fallbacks(hits, fitted))
+  with_positions(draft, fallbacks(hits, fitted))
     + with_positions(draft, doubts(draft, hits, fitted))
     + with_positions(draft, unrecognized)
-  if fitted.overrun > 0 {
-    unit = if fitted.overrun == 1 { "character" } else { "characters" }
-    report.push("overrun: {fitted.overrun} {unit} over the budget of {max_chars}")
+    + overruns(fitted.lines, max_chars)
+}
+
+fn overruns(pages: [Text], max_chars: Size) -> List<Text> {
+  claim result == overrun_lines(pages, max_chars, pages.size)
+
+  var report = List<Text>()
+  for index, page in pages {
+    over = page.char_count() - max_chars
+    if over > 0 {
+      place = if pages.size > 1 { " on page {index + 1}" } else { "" }
+      unit = if over == 1 { "character" } else { "characters" }
+      report.push("overrun{place}: {over} {unit} over the budget of {max_chars}")
+    }
   }
 
   report
@@ -91,7 +102,7 @@ spec fn are_in_order(draft: [u8], notices: [Notice]) -> Bool {
   }
 }
 
-fn fallbacks(hits: [Hit], fitted: Crawl) -> List<Notice> {
+fn fallbacks(hits: [Hit], fitted: Paged) -> List<Notice> {
   proved require fitted.forms.size == hits.size
   claim every draft: Text {
     if search.are_in_order(draft, hits) { are_in_order(draft, result) }
@@ -120,7 +131,7 @@ fn fallbacks(hits: [Hit], fitted: Crawl) -> List<Notice> {
   notices
 }
 
-fn doubts(draft: Str, hits: [Hit], fitted: Crawl) -> List<Notice> {
+fn doubts(draft: Str, hits: [Hit], fitted: Paged) -> List<Notice> {
   proved require search.are_in_order(draft, hits), fitted.forms.size == hits.size
   claim are_in_order(draft, result)
   claim notice_lines(draft, result) == doubtful_lines(draft, hits, fitted.forms, hits.size)
