@@ -1,6 +1,7 @@
 // These tests run the real main on a simulated machine.
+import random
 import server/scenarios { CommandResult, run_command, start_command, write_file }
-import ./model { Control, Row, Separator, Spelling, Term, refused }
+import ./model { Control, Row, Separator, Spelling, Term, Token, refused }
 import ./properties { chars_with }
 
 const desk_table = """
@@ -489,4 +490,45 @@ test "matches a plain model on every short compound" with scenarios {
     Row { abbreviation: "ST É", full: "SAINT É", short: "S. É" },
   ]
   compare_with_model(rows, compounds.join(" "), each(0, 12))
+}
+
+const token_rows: List<Row> = [
+  Row { abbreviation: "EVAC", full: "EVACUATE", short: "GO!" },
+  Row { abbreviation: "RTE", full: "ROUTE", short: "RT" },
+  Row { abbreviation: "HR", full: "HOUR", short: "60 MIN" },
+  Row { abbreviation: "FF WRNG", full: "FLASH FLOOD", short: "É FLOOD" },
+  Row { abbreviation: "ST.", full: "SAINT", short: "ST." },
+  Row { abbreviation: "#", full: "NO", short: "N." },
+]
+
+// The model tries every choice of forms and breaks, so the drafts are short. Each is run at every
+// budget from less than a label up to the one where it fits one line.
+fn compare_pages_with_model(tokens: [Token], max_pages: Int) {
+  typed = tokens.map(token => token.text).join(" ")
+  rows = token_rows.map(row => "{row.abbreviation},{row.full},{row.short}").join("\n")
+  write_file("tokens.csv", "abbreviation,full,short\n{rows}")
+  for budget in 5..100 {
+    expected = model.expected(typed, token_rows, budget, max_pages)
+    outcome = run_command("-t tokens.csv -b {budget} --pages {max_pages}", input: typed)
+    expect (typed, budget, outcome) == (typed, budget, expected)
+    if expected.exit_code == 0 and expected.stdout.lines().size == 1 { return }
+  }
+}
+
+type Tokens = List<Token> where 1 <= it.size <= 6
+
+test "matches a plain model over several pages" (tokens: Tokens, max_pages: PageCount)
+    with scenarios {
+  with_tool(() => compare_pages_with_model(tokens, max_pages))
+}
+
+// Drawn drafts are mostly too short to need a third page.
+test "matches a plain model on drafts of many pages" with scenarios {
+  var rng = random.new(each(0..8))
+  with_tool(() => {
+    for max_pages in [2, 3, 4, 9] {
+      tokens = List.filled_by(10, _ => Token.all[rng.below(Token.all.size)])
+      compare_pages_with_model(tokens, max_pages)
+    }
+  })
 }

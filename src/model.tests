@@ -68,6 +68,22 @@ pub fn Term.spelled(self) -> Text {
   }
 }
 
+// Words on both sides of each rule about breaks and sentence ends.
+pub table Token | text: Str {
+  evac          | "EVAC"
+  rte           | "RTE"
+  hour          | "HR"
+  two_words     | "FF WRNG"
+  saint         | "ST."
+  sign          | "#"
+  pair          | "RTE/EVAC!"
+  stop          | "GO."
+  question      | "é?"
+  nine          | "9"
+  dash          | "—"
+  plain         | "Shelter"
+}
+
 pub data Row { abbreviation: Text, full: Text, short: Text }
 
 // The row that's expanded, and the index of its first character in the draft.
@@ -152,6 +168,112 @@ fn is_joined(chars: [Char], found: [Use], use: Use) -> Bool {
   })
 }
 
+// A joined draft and its abbreviations. A break is the index of its space.
+type Draft { chars: List<Char>, found: List<Use> }
+
+fn Draft.breaks_from(self, from: Int) -> List<Int> {
+  var breaks = List<Int>()
+  for at in from..@chars.size {
+    if @chars[at] != ' ' or is_matched(@found, at) { continue }
+    sides = [@chars[at - 1], @chars[at + 1]]
+    if not (sides.any(is_letter) and sides.any(char => char is '0'..='9')) { breaks.push(at) }
+  }
+
+  breaks
+}
+
+fn Draft.is_sentence_end(self, at: Int) -> Bool {
+  @chars[at - 1] is '.' | '!' | '?' and not is_matched(@found, at - 1)
+}
+
+// Page `number` of `count`, if it holds the characters `from..to`.
+fn Draft.page(self, is_short: [Bool], from: Int, to: Int, number: Int, count: Int) -> Text {
+  first = @found.count(use => use.at < from)
+  inside = @found.filter(use => from <= use.at < to).map(use => Use { ..use, at: use.at - from })
+  "({number}/{count}) {written(@chars[from..to], inside, is_short[first..])}"
+}
+
+// Whether some choice of breaks fits all from `from` on to pages `number` to `count`.
+fn Draft.fits(self, is_short: [Bool], from: Int, number: Int, count: Int, budget: Int) -> Bool {
+  if number == count {
+    return @page(is_short, from, @chars.size, number, count).char_count() <= budget
+  }
+
+  @breaks_from(from).any(at => {
+    @page(is_short, from, at, number, count).char_count() <= budget
+      and @fits(is_short, at + 1, number + 1, count, budget)
+  })
+}
+
+// Tries every choice of forms.
+fn Draft.fewest_pages(self, max_pages: Int, budget: Int) -> Int? {
+  var choices: List<List<Bool>> = [[]]
+  for _ in @found {
+    choices = choices.flat_map(earlier => [earlier + [false], earlier + [true]])
+  }
+
+  for count in 2..=max_pages {
+    if choices.any(is_short => @fits(is_short, 0, 1, count, budget)) { return count }
+  }
+
+  none
+}
+
+fn Draft.fitted(self, count: Int, budget: Int) -> (List<Bool>, List<Text>) {
+  var is_short = List.filled(@found.size, false)
+  for index, use in reverse @found {
+    if @fits(is_short, 0, 1, count, budget) { break }
+    is_short[index] = use.row.short.char_count() < use.row.full.char_count()
+  }
+
+  var pages = List<Text>(), from = 0
+  for number in 1..count {
+    fitting = @breaks_from(from)
+      .filter(at => @page(is_short, from, at, number, count).char_count() <= budget)
+    sentence_ends = fitting.filter(
+      at => @is_sentence_end(at) and @fits(is_short, at + 1, number + 1, count, budget)
+    )
+    end = sentence_ends.last() else fitting[fitting.size - 1]
+    pages.push(@page(is_short, from, end, number, count))
+    from = end + 1
+  }
+
+  pages.push(@page(is_short, from, @chars.size, count, count))
+  (is_short, pages)
+}
+
+fn Draft.overrun(self, max_pages: Int, budget: Int) -> (List<Bool>, List<Text>) {
+  is_short = List.filled(@found.size, true)
+  var spans = List<(Int, Int)>(), from = 0
+  while from < @chars.size {
+    number = spans.size + 1
+    ends = (if number < max_pages { @breaks_from(from) } else { [] }) + [@chars.size]
+    fitting = ends.filter(at => @page(is_short, from, at, number, max_pages).char_count() <= budget)
+    end = fitting.last() else ends[0]
+    spans.push((from, end))
+    from = end + 1
+  }
+
+  var pages = List<Text>()
+  for index, span in spans {
+    pages.push(@page(is_short, span.0, span.1, index + 1, spans.size))
+  }
+
+  (is_short, pages)
+}
+
+// Returns which expansions are short, and the lines that air.
+fn Draft.lay_out(self, max_pages: Int, budget: Int) -> (List<Bool>, List<Text>) {
+  is_short = choose(@chars, @found, budget)
+  line = written(@chars, @found, is_short)
+  if line.char_count() <= budget or max_pages == 1 or @breaks_from(0).is_empty() {
+    return (is_short, [line])
+  }
+
+  count = @fewest_pages(max_pages, budget) else return @overrun(max_pages, budget)
+  @fitted(count, budget)
+}
+
 // Each word, with the index of its first character.
 fn words_of(chars: [Char]) -> List<(Int, Text)> {
   var found = List<(Int, Text)>()
@@ -229,7 +351,7 @@ pub fn refused(message: Str) -> CommandResult {
   CommandResult { exit_code: 2, stderr: "crawl: {message}\n" }
 }
 
-pub fn expected(typed: Str, typed_rows: [Row], budget: Int) -> CommandResult {
+pub fn expected(typed: Str, typed_rows: [Row], budget: Int, max_pages: Int = 1) -> CommandResult {
   chars = joined(typed).char_list()
   if chars.is_empty() { return refused("the draft is empty") }
   if chars.find_where(char => unicode.category(char).label == "Cc") is some(at) {
@@ -239,8 +361,7 @@ pub fn expected(typed: Str, typed_rows: [Row], budget: Int) -> CommandResult {
 
   rows = typed_rows.map(row => Row { ..row, abbreviation: joined(row.abbreviation) })
   found = find_uses(chars, rows)
-  is_short = choose(chars, found, budget)
-  text = written(chars, found, is_short)
+  (is_short, lines) = Draft { chars, found }.lay_out(max_pages, budget)
 
   var stderr = ""
   for index, use in found {
@@ -264,11 +385,16 @@ pub fn expected(typed: Str, typed_rows: [Row], budget: Int) -> CommandResult {
     }
   }
 
-  over = text.char_count() - budget
-  if over > 0 {
-    stderr.add("overrun: {over} character{if over > 1 { "s" } else { "" }} ")
-    stderr.add("over the budget of {budget}\n")
+  var stdout = "", exit_code = 0
+  for index, line in lines {
+    stdout.add("{line}\n")
+    over = line.char_count() - budget
+    if over > 0 {
+      exit_code = 1
+      stderr.add(if lines.size == 1 { "overrun: " } else { "overrun on page {index + 1}: " })
+      stderr.add("{over} character{if over > 1 { "s" } else { "" }} over the budget of {budget}\n")
+    }
   }
 
-  CommandResult { exit_code: if over > 0 { 1 } else { 0 }, stdout: "{text}\n", stderr }
+  CommandResult { exit_code, stdout, stderr }
 }
