@@ -2,9 +2,9 @@
 
 Expands the abbreviations in an alert crawl, and keeps it within its character budget. Build it with `stet release -o out/crawl`.
 
-    crawl --table FILE --budget N [DRAFT]
+    crawl --table FILE --budget N [--pages M] [DRAFT]
 
-It reads the draft from the file DRAFT, or from standard input. The text for air goes to standard output, as one line, and the report for the desk goes to standard error.
+It reads the draft from the file DRAFT, or from standard input. The text for air goes to standard output, as one line unless you allow [several pages](#pages), and the report for the desk goes to standard error.
 
 The draft is first joined: each run of Unicode white space, line breaks included, becomes one ordinary space, with none at either end. Matching, the budget and the report's positions all go by that joined draft.
 
@@ -31,15 +31,44 @@ If nothing fits, the whole crawl is still written, with every entry short.
 
 | Exit code | Meaning |
 |-|-|
-| 0 | The crawl fits. There may still be fallbacks, doubtful expansions or unrecognized shorthand to look at. |
-| 1 | The crawl is over its budget. |
+| 0 | The crawl fits, on every page. There may still be fallbacks, doubtful expansions or unrecognized shorthand to look at. |
+| 1 | The crawl, or a page of it, is over its budget. |
 | 2 | An option, the table or the draft is bad, and no crawl was written. |
 | 3 | The crawl couldn't be written in full. |
 | 4 | The crawl fits and was written, but its report couldn't be. It can air, but nobody has seen what the desk should check. |
 
+## Pages
+
+`--pages M` lets the crawl take up to M pages, from 1 to 9. Each page is one line, and the budget applies to each, label included.
+
+    $ echo 'TOR WRNG. GO TO A BASEMENT IMMED' | out/crawl --table examples/desk.csv --budget 34 --pages 3
+    (1/2) TORNADO WARNING.
+    (2/2) GO TO A BASEMENT IMMEDIATELY
+
+A page may break at a space of the joined draft, which is then dropped. It doesn't break inside a matched abbreviation or its expansion, nor at a space with a digit (0 to 9) on one side and a letter, in any script, on the other. So RTE 9 and 9:45 PM stay together. A break is a sentence end if it follows a `.`, `!` or `?` that's part of no matched abbreviation. All of this goes by the joined draft, and not by the forms that air.
+
+The layout is settled in this order:
+
+1. A crawl that fits one line, even by falling back, is written as it is without `--pages`, with no label. So is one that has no break.
+2. Otherwise it takes the fewest pages that any choice of forms and breaks allows.
+3. Expansions fall back, from the last in the whole draft, until the crawl can be laid out on that many pages.
+4. Each page but the last ends at the last sentence end that fits on it and lets the rest fit on the pages that are left. If there's none, it ends at the last break that fits.
+
+If nothing fits M pages, every entry is short and nothing is cut off. Each page takes all that fits, and at least as far as its first break, and page M takes all that's left. Each page that's too long is reported. The rest of the report is one list for the whole draft.
+
+    $ echo 'TOR WRNG. GO TO A BASEMENT IMMED' | out/crawl --table examples/desk.csv --budget 22 --pages 2
+    (1/2) TORNADO WARNING.
+    (2/2) GO TO A BASEMENT NOW
+    fallback at character 28: IMMED is written as "NOW", not "IMMEDIATELY"
+    overrun on page 2: 4 characters over the budget of 22
+
+Sentence ends are a guess. The last period of U.S. is taken for one, so a page may end there, in the middle of a sentence. The cure is to give it a row, such as `U.S.,U.S.,U.S.`, which airs as it was typed. The guess also misses a sentence that ends with such a row, or with a quote or a bracket after its mark.
+
 ## The table
 
 The table is a UTF-8 CSV file whose first row names the columns `abbreviation`, `full` and `short`, as in [examples/desk.csv](examples/desk.csv). An abbreviation may be several words. It's matched exactly as it's spelled, capitals included, so an entry for OR leaves "or" alone. Its spacing is joined as a draft's is, so two rows that differ only in that are a repeat. The two forms keep their own spacing.
+
+An invisible character between an entry's words hides it. A zero-width space or a direction mark isn't white space, so joining keeps it. With one beside the space in ST LOUIS, and a row for ST, that airs as STREET LOUIS, and nothing is reported.
 
 A word is made of letters, digits and accents, in any script. An apostrophe or a period between two of those is part of it, so an entry for S isn't found in COUNTY'S or U.S. Any other punctuation, such as a hyphen or a slash, ends a word.
 
@@ -53,7 +82,7 @@ Since a slash or a hyphen ends a word, half of a compound may be expanded. It ai
 
 An expansion is doubtful if its abbreviation has `/` or `-` directly before or after it, and the next character beyond that is a letter, in any script, that's part of no matched abbreviation. So NB/SB and RTE-9 aren't doubtful. Nor is an entry that airs exactly as it was typed.
 
-This is a guess. It lists some expansions that are right, as in NB-ONLY. It misses a compound whose other half is a number or is itself in the table, so with rows for N and A, N/A is expanded without a word. It also misses one that's joined by any other mark, such as a dash or an underscore. The cure is to give the compound its own row, such as `N/A,N/A,N/A`, which airs as it was typed.
+This is a guess. It lists some expansions that are right, as in NB-ONLY. It misses a compound whose other half is a number or is itself in the table, so with rows for N and A, N/A is expanded without a word. It also misses one that's joined by any other mark, such as a dash, a non-breaking hyphen (U+2011) or an underscore, and one with a separate accent or an invisible character beside its slash or hyphen, such as CAFÉ-N if the É is an E and an accent. The cure is to give the compound its own row, such as `N/A,N/A,N/A`, which airs as it was typed.
 
 ## Unrecognized shorthand
 

@@ -39,6 +39,28 @@ expect_exit 1 --table desk.csv --budget 8 draft.txt
 echo 'LEAVE RT 9' | diff - out
 tail -n 1 err | grep -qx 'overrun: 2 characters over the budget of 8'
 
+echo 'TOR WRNG. GO TO A BASEMENT IMMED' > tornado.txt
+expect_exit 0 --table desk.csv --budget 34 --pages 3 tornado.txt
+diff - out <<'END'
+(1/2) TORNADO WARNING.
+(2/2) GO TO A BASEMENT IMMEDIATELY
+END
+
+expect_exit 1 --table desk.csv --budget 22 --pages 2 tornado.txt
+diff - out <<'END'
+(1/2) TORNADO WARNING.
+(2/2) GO TO A BASEMENT NOW
+END
+tail -n 1 err | grep -qx 'overrun on page 2: 4 characters over the budget of 22'
+
+# A sentence end is a guess, and a row for U.S. cures it.
+echo 'ALL U.S. ROADS ARE CLOSED TODAY' > roads.txt
+expect_exit 0 --table desk.csv --budget 28 --pages 2 roads.txt
+head -n 1 out | grep -qxF '(1/2) ALL U.S.'
+{ cat desk.csv; echo 'U.S.,U.S.,U.S.'; } > cured.csv
+expect_exit 0 --table cured.csv --budget 28 --pages 2 roads.txt
+head -n 1 out | grep -qxF '(1/2) ALL U.S. ROADS ARE'
+
 expect_exit 2 --table missing.csv --budget 8 draft.txt
 diff /dev/null out
 
@@ -60,6 +82,17 @@ tail -n 1 err | grep -qx 'overrun: 499999 characters over the budget of 1000000'
 awk 'BEGIN { for (i = 0; i < 250000; i++) print "Q" i % 50000 "/Q1-a" }' > joined.txt
 expect_exit 0 --table large.csv --budget 7000000 joined.txt
 [ "$(grep -c '^doubtful' err)" -eq 250000 ]
+
+# A million words, which are 9 characters in full and 6 in short, with the space. Each page has room
+# for 900,000, so it takes seven, and only the first 100,000 words can stay full.
+awk 'BEGIN { for (i = 0; i < 1000000; i++) print "EVAC" }' > million.txt
+expect_exit 0 --table desk.csv --budget 900005 --pages 9 million.txt
+[ "$(wc -l < out)" -eq 7 ]
+[ "$(awk 'length != 900005' out | wc -l)" -eq 0 ]
+[ "$(grep -c '^fallback' err)" -eq 900000 ]
+
+expect_exit 1 --table desk.csv --budget 900005 --pages 6 million.txt
+[ "$(grep '^overrun' err)" = 'overrun on page 6: 600000 characters over the budget of 900005' ]
 
 # A word that's split by a million soft hyphens is still one word, and they're skipped in one pass.
 awk 'BEGIN { printf "EVAC"; for (i = 0; i < 1000000; i++) printf "\302\255"; print "UEE" }' > soft.txt
