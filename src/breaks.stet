@@ -1,17 +1,65 @@
 // Finds where a page may break. That goes by the joined draft, and not by the forms that air.
 import unicode
-import ./search { Hit }
+import ./compound { is_letter }
+import ./crawl
+import ./search { Hit, is_in_a_hit }
 
 // The text between one break and the next, which always stays on one page. `start` and `end` are
 // byte offsets in the draft, and `first_hit` is the number of hits that come before it.
 pub data Piece { start: Size, end: Size, first_hit: Size, ends_sentence: Bool }
 
+// Whether a page may break at the byte `at`.
+pub spec fn is_break(draft: [u8], hits: [Hit], at: Int) -> Bool {
+  draft.get(at) is some(' ') and not is_in_a_hit(hits, at) and not is_beside_a_number(draft, at)
+}
+
+spec fn is_beside_a_number(draft: [u8], at: Int) -> Bool {
+  require 0 <= at < draft.size
+
+  left = utf8_chars(draft[..at]).last()
+  right = utf8_chars(draft[at + 1..]).first()
+  (left is some(0x30..=0x39) and is_letter(right))
+    or (is_letter(left) and right is some(0x30..=0x39))
+}
+
+// Where piece number `index` begins. With `pieces.size`, that's one byte beyond the draft's end.
+pub spec fn piece_start(pieces: [Piece], index: Int) -> Int {
+  if 0 < index <= pieces.size { pieces[index - 1].end + 1 } else { 0 }
+}
+
+// Whether the pieces follow each other from the draft's start. Each ends at the first break that it
+// comes to, or at the end of the draft.
+spec fn are_leading_pieces(draft: [u8], hits: [Hit], pieces: [Piece]) -> Bool {
+  every index, piece in pieces {
+    piece.start == piece_start(pieces, index) and is_piece(draft, hits, piece)
+  }
+}
+
+pub spec fn is_piece(draft: [u8], hits: [Hit], piece: Piece) -> Bool {
+  piece.start <= piece.end <= draft.size
+    and draft.is_boundary(piece.start)
+    and draft.is_boundary(piece.end)
+    and crawl.are_hits_before(hits, piece.first_hit, piece.start)
+    and (piece.end == draft.size or is_break(draft, hits, piece.end))
+    and every at in piece.start..piece.end { not is_break(draft, hits, at) }
+}
+
+// The same, and they reach its end.
+pub spec fn are_pieces(draft: [u8], hits: [Hit], pieces: [Piece]) -> Bool {
+  are_leading_pieces(draft, hits, pieces) and piece_start(pieces, pieces.size) == draft.size + 1
+}
+
 // Cuts the draft at every break, and drops the space there.
 pub fn split(draft: Str, hits: [Hit]) -> List<Piece> {
   proved require search.are_in_order(draft, hits)
+  claim are_pieces(draft, hits, result)
 
   var pieces = List<Piece>(), start = 0
   for at in 0..draft.size {
+    invariant are_leading_pieces(draft, hits, pieces) and start == piece_start(pieces, pieces.size)
+    invariant start <= at and draft.is_boundary(start)
+    invariant every passed in start..at { not is_break(draft, hits, passed) }
+
     if may_break(draft, hits, at) {
       pieces.push(piece_between(draft, hits, start, at))
       start = at + 1
@@ -24,6 +72,7 @@ pub fn split(draft: Str, hits: [Hit]) -> List<Piece> {
 
 fn may_break(draft: Str, hits: [Hit], at: Size) -> Bool {
   proved require search.are_in_order(draft, hits), at < draft.size
+  claim result == is_break(draft, hits, at)
 
   draft[at] == ' ' and not search.is_matched(draft, hits, at) and not holds_a_number(draft, at)
 }
@@ -31,9 +80,11 @@ fn may_break(draft: Str, hits: [Hit], at: Size) -> Bool {
 // Whether the space at `at` has a digit on one side and a letter on the other, as in RTE 9.
 fn holds_a_number(draft: Str, at: Size) -> Bool {
   proved require draft.get(at) is some(' ')
+  claim result == is_beside_a_number(draft, at)
 
   var before = draft[..at], after = draft[at + 1..]
   left = before.next_back() else return false
+  proof utf8_chars_cut(draft.bytes[..at], before.size)
   right = after.next_char() else return false
   (left is '0'..='9' and unicode.is_letter(right))
     or (right is '0'..='9' and unicode.is_letter(left))
@@ -41,6 +92,8 @@ fn holds_a_number(draft: Str, at: Size) -> Bool {
 
 fn piece_between(draft: Str, hits: [Hit], start: Size, end: Size) -> Piece {
   proved require search.are_in_order(draft, hits)
+  claim result.start == start and result.end == end
+  claim crawl.are_hits_before(hits, result.first_hit, start)
 
   ends_sentence =
     draft.get(end - 1) is some('.' | '!' | '?') and not search.is_matched(draft, hits, end - 1)

@@ -22,7 +22,7 @@ pub spec fn touches_a_word(draft: [u8], hits: [Hit], hit: Hit) -> Bool {
   has_word_before(draft, hits, hit.start) or has_word_after(draft, hits, hit.end)
 }
 
-spec fn is_letter(found: Int?) -> Bool {
+pub spec fn is_letter(found: Int?) -> Bool {
   found is some(code)
     and 0 <= code <= 0x10ffff
     and Char.of(u32(code)) is some(char)

@@ -27,7 +27,47 @@ spec fn aired_through(draft: [u8], hits: [Hit], forms: [Form], count: Int) -> [u
     + if forms[count - 1] is :full { hit.entry.full.bytes } else { hit.entry.short.bytes }
 }
 
-spec fn has_shorter_form(hit: Hit) -> Bool {
+// What airs for `draft[start..end]`: the same, for the hits that lie within it.
+pub spec fn aired_between(draft: [u8], hits: [Hit], forms: [Form], start: Int, end: Int) -> [u8] {
+  require search.are_in_order(draft, hits), forms.size == hits.size, 0 <= start <= end <= draft.size
+
+  replaced(draft, hits, forms, start, end, hits.size)
+}
+
+// The same, but only the first `count` hits are looked at.
+spec fn replaced(
+  draft: [u8],
+  hits: [Hit],
+  forms: [Form],
+  start: Int,
+  end: Int,
+  count: Int,
+) -> [u8] {
+  require search.are_in_order(draft, hits), forms.size == hits.size, 0 <= count <= hits.size
+  require 0 <= start <= end <= draft.size
+  decreases count
+
+  if count == 0 { return draft[start..end] }
+  hit = hits[count - 1]
+  if hit.start < start or end < hit.end {
+    return replaced(draft, hits, forms, start, end, count - 1)
+  }
+
+  replaced(draft, hits, forms, start, hit.start, count - 1)
+    + form_text(hit, forms[count - 1])
+    + draft[hit.end..end]
+}
+
+pub spec fn form_text(hit: Hit, form: Form) -> [u8] {
+  if form is :full { hit.entry.full.bytes } else { hit.entry.short.bytes }
+}
+
+// Whether `count` is the number of hits that start before `at`.
+pub spec fn are_hits_before(hits: [Hit], count: Int, at: Int) -> Bool {
+  0 <= count <= hits.size and every index, hit in hits { (hit.start < at) == (index < count) }
+}
+
+pub spec fn has_shorter_form(hit: Hit) -> Bool {
   hit.entry.short.bytes.char_count() < hit.entry.full.bytes.char_count()
 }
 
@@ -107,6 +147,7 @@ fn write(draft: Str, hits: [Hit], forms: [Form]) -> Text {
   claim result.bytes == aired(draft, hits, forms)
   claim if are_clean_lines(draft, hits) { is_clean_line(utf8_chars(result)) }
 
+  proof whole_draft(draft, hits, forms)
   var text = ""
   add_aired(edit text, draft, hits, forms, 0, draft.size, first_hit: 0)
   text
@@ -124,9 +165,33 @@ pub fn add_aired(
   first_hit: Size,
 ) {
   proved require search.are_in_order(draft, hits), forms.size == hits.size
+  proved require start <= end, draft.is_boundary(start), draft.is_boundary(end)
+  proved require are_hits_before(hits, first_hit, start)
+  claim text.bytes == (old text).bytes + aired_between(draft, hits, forms, start, end)
+  claim if are_clean_lines(draft, hits) and is_clean_line(utf8_chars(old text)) {
+    is_clean_line(utf8_chars(text))
+  }
+
+  prove every upto in start..=end {
+    replaced(draft, hits, forms, start, upto, first_hit) == draft.bytes[start..upto]
+  } by {
+    skip_hits(draft, hits, forms, start, upto, 0, first_hit)
+  }
 
   var at = start, index = first_hit
   while hits.get(index) is some(hit) and hit.end <= end {
+    invariant first_hit <= index <= hits.size and start <= at <= end and draft.is_boundary(at)
+    invariant if index < hits.size { at <= hits[index].start }
+    invariant every upto in at..=end {
+      text.bytes + draft.bytes[at..upto]
+        == (old text).bytes + replaced(draft, hits, forms, start, upto, index)
+    }
+
+    invariant if are_clean_lines(draft, hits) and is_clean_line(utf8_chars(old text)) {
+      is_clean_line(utf8_chars(text))
+    }
+
+    proof stays_clean(text, draft, at, hit.start)
     text.add(draft[at..hit.start])
     match forms[index] {
       :full => text.add(hit.entry.full)
@@ -137,11 +202,14 @@ pub fn add_aired(
     index += 1
   }
 
+  proof search.hits_are_apart(draft, hits)
+  proof skip_hits(draft, hits, forms, start, end, index, hits.size)
+  proof stays_clean(text, draft, at, end)
   text.add(draft[at..end])
 }
 
 // The same forms, but full up to and including the one at `last`.
-spec fn full_through(forms: [Form], last: Int) -> [Form] {
+pub spec fn full_through(forms: [Form], last: Int) -> [Form] {
   claim result.size == forms.size
 
   range_list(0, forms.size).map(index => if index <= last { Form.full } else { forms[index] })

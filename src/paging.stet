@@ -19,6 +19,8 @@ pub fn fit(draft: Str, hits: [Hit], max_chars: Size, max_pages: PageCount) -> Pa
   if line.overrun == 0 or max_pages == 1 { return Paged { lines: [line.text], forms: line.forms } }
 
   pieces = breaks.split(draft, hits)
+  if pieces.size == 1 { return Paged { lines: [line.text], forms: line.forms } }
+
   room = max_chars - label_size
   shortest = measure(draft, hits, budget.short_from(crawl.savings_of(hits), 0), pieces)
   if layout.fewest_pages(shortest, max_pages, room) is some(pages) {
@@ -28,7 +30,7 @@ pub fn fit(draft: Str, hits: [Hit], max_chars: Size, max_pages: PageCount) -> Pa
     return write(draft, hits, forms, pieces, ends)
   }
 
-  // The line overran, so its forms are all short. With no break, this is that line again.
+  // The line overran, so its forms are all short.
   ends = layout.overrunning(measure(draft, hits, line.forms, pieces), max_pages, room)
   write(draft, hits, line.forms, pieces, ends)
 }

@@ -1,4 +1,4 @@
-// The lemmas behind the claims of `fit`.
+// The lemmas behind the claims of `fit` and `add_aired`.
 part of crawl
 
 proof fn saved_after(savings: [Int], forms: [Form], last: Int, count: Int) {
@@ -64,4 +64,85 @@ proof fn stays_clean(text: [u8], draft: [u8], start: Int, end: Int) {
   if not (start <= end and draft.is_boundary(start) and draft.is_boundary(end)) { return }
   utf8_chars_cut(draft, end)
   utf8_chars_cut(draft[..end], start)
+}
+
+// Hits that don't lie within a stretch have no say in what airs for it.
+proof fn skip_hits(
+  draft: [u8],
+  hits: [Hit],
+  forms: [Form],
+  start: Int,
+  end: Int,
+  from: Int,
+  to: Int,
+) {
+  require search.are_in_order(draft, hits), forms.size == hits.size
+  require 0 <= start <= end <= draft.size, 0 <= from <= to <= hits.size
+  require every index in from..to { hits[index].start < start or end < hits[index].end }
+  claim replaced(draft, hits, forms, start, end, to)
+    == replaced(draft, hits, forms, start, end, from)
+
+  if to > from { skip_hits(draft, hits, forms, start, end, from, to - 1) }
+}
+
+pub proof fn whole_draft(draft: [u8], hits: [Hit], forms: [Form]) {
+  require search.are_in_order(draft, hits), forms.size == hits.size
+  claim aired_between(draft, hits, forms, 0, draft.size) == aired(draft, hits, forms)
+
+  replaced_from_start(draft, hits, forms, draft.size, hits.size)
+}
+
+proof fn replaced_from_start(draft: [u8], hits: [Hit], forms: [Form], end: Int, count: Int) {
+  require search.are_in_order(draft, hits), forms.size == hits.size, 0 <= count <= hits.size
+  require gap_start(hits, count) <= end <= draft.size
+  decreases count
+  claim replaced(draft, hits, forms, 0, end, count)
+    == aired_through(draft, hits, forms, count) + draft[gap_start(hits, count)..end]
+
+  if count > 0 {
+    replaced_from_start(draft, hits, forms, hits[count - 1].start, count - 1)
+  }
+}
+
+// A stretch can be cut at any byte that's in no hit.
+pub proof fn cut_stretch(draft: [u8], hits: [Hit], forms: [Form], start: Int, at: Int, end: Int) {
+  require search.are_in_order(draft, hits), forms.size == hits.size
+  require 0 <= start <= at < end <= draft.size, not search.is_in_a_hit(hits, at)
+  claim aired_between(draft, hits, forms, start, end)
+    == aired_between(draft, hits, forms, start, at)
+      + [draft[at]]
+      + aired_between(draft, hits, forms, at + 1, end)
+
+  cut_replaced(draft, hits, forms, start, at, end, hits.size)
+}
+
+proof fn cut_replaced(
+  draft: [u8],
+  hits: [Hit],
+  forms: [Form],
+  start: Int,
+  at: Int,
+  end: Int,
+  count: Int,
+) {
+  require search.are_in_order(draft, hits), forms.size == hits.size, 0 <= count <= hits.size
+  require 0 <= start <= at < end <= draft.size, not search.is_in_a_hit(hits, at)
+  decreases count
+  claim replaced(draft, hits, forms, start, end, count)
+    == replaced(draft, hits, forms, start, at, count)
+      + [draft[at]]
+      + replaced(draft, hits, forms, at + 1, end, count)
+
+  if count == 0 { return }
+  hit = hits[count - 1]
+  if hit.start < start or end < hit.end {
+    cut_replaced(draft, hits, forms, start, at, end, count - 1)
+  } else if at < hit.start {
+    cut_replaced(draft, hits, forms, start, at, hit.start, count - 1)
+  } else {
+    search.hits_are_apart(draft, hits)
+    prove hit.end <= at
+    skip_hits(draft, hits, forms, at + 1, end, 0, count)
+    prove draft[hit.end..end] == draft[hit.end..at] + [draft[at]] + draft[at + 1..end]
+  }
 }
