@@ -207,7 +207,7 @@ spec fn is_report_intact() -> Bool {
 spec fn has_aired(fits: Bool) -> Bool {
   any paging.fit(_, _, max_chars, _) returned fitted {
     io.printed() == fitted.lines.join("\n").bytes + "\n"
-      and (every line in fitted.lines { draft.is_clean_line(utf8_chars(line)) })
-      and fits == every line in fitted.lines { line.char_count() <= max_chars }
+      and paging.are_clean(fitted.lines)
+      and fits == paging.all_fit(fitted.lines, max_chars)
   }
 }

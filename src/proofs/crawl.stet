@@ -146,3 +146,38 @@ proof fn cut_replaced(
     prove draft[hit.end..end] == draft[hit.end..at] + [draft[at]] + draft[at + 1..end]
   }
 }
+
+pub spec fn are_no_longer(hits: [Hit], shorter: [Form], longer: [Form]) -> Bool {
+  shorter.size == hits.size and longer.size == hits.size and every index, hit in hits {
+    form_text(hit, shorter[index]).char_count() <= form_text(hit, longer[index]).char_count()
+  }
+}
+
+pub proof fn shorter_forms_air_less(
+  draft: [u8],
+  hits: [Hit],
+  shorter: [Form],
+  longer: [Form],
+  start: Int,
+  end: Int,
+  count: Int,
+) {
+  require search.are_in_order(draft, hits), are_no_longer(hits, shorter, longer)
+  require 0 <= start <= end <= draft.size, 0 <= count <= hits.size
+  decreases count
+  claim replaced(draft, hits, shorter, start, end, count).char_count()
+    <= replaced(draft, hits, longer, start, end, count).char_count()
+
+  if count == 0 { return }
+  hit = hits[count - 1]
+  is_outside = hit.start < start or end < hit.end
+  shorter_forms_air_less(
+    draft,
+    hits,
+    shorter,
+    longer,
+    start,
+    if is_outside { end } else { hit.start },
+    count - 1,
+  )
+}
