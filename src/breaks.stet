@@ -1,4 +1,6 @@
 // Finds where a page may break. That goes by the joined draft, and not by the forms that air.
+part proofs/breaks
+
 import unicode
 import ./compound { is_letter }
 import ./crawl
@@ -35,7 +37,7 @@ spec fn are_leading_pieces(draft: [u8], hits: [Hit], pieces: [Piece]) -> Bool {
   }
 }
 
-pub spec fn is_piece(draft: [u8], hits: [Hit], piece: Piece) -> Bool {
+spec fn is_piece(draft: [u8], hits: [Hit], piece: Piece) -> Bool {
   piece.start <= piece.end <= draft.size
     and draft.is_boundary(piece.start)
     and draft.is_boundary(piece.end)
@@ -98,30 +100,4 @@ fn piece_between(draft: Str, hits: [Hit], start: Size, end: Size) -> Piece {
   ends_sentence =
     draft.get(end - 1) is some('.' | '!' | '?') and not search.is_matched(draft, hits, end - 1)
   Piece { start, end, first_hit: hits.partition_point(hit => hit.start < start), ends_sentence }
-}
-
-pub proof fn pieces_are_in_order(draft: [u8], hits: [Hit], pieces: [Piece]) {
-  require are_pieces(draft, hits, pieces)
-  claim every later in 0..pieces.size {
-    every earlier in 0..later { pieces[earlier].end < pieces[later].start }
-  }
-}
-
-// Every break from a piece's start on is the end of that piece or of a later one.
-pub proof fn break_ends_a_piece(draft: [u8], hits: [Hit], pieces: [Piece], from: Int, at: Int) {
-  require are_pieces(draft, hits, pieces), 0 <= from <= pieces.size, piece_start(pieces, from) <= at
-  require at == draft.size or is_break(draft, hits, at)
-  decreases pieces.size - from
-  claim any index in from..pieces.size { pieces[index].end == at }
-
-  if pieces[from].end != at { break_ends_a_piece(draft, hits, pieces, from + 1, at) }
-}
-
-pub proof fn one_piece_has_no_break(draft: [u8], hits: [Hit], pieces: [Piece]) {
-  require are_pieces(draft, hits, pieces)
-  claim (pieces.size == 1) == every at in 0..draft.size { not is_break(draft, hits, at) }
-
-  if pieces.size > 1 {
-    prove pieces[0].end < pieces[1].start and is_break(draft, hits, pieces[0].end)
-  }
 }

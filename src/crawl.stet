@@ -180,8 +180,6 @@ pub fn add_aired(
 
   var at = start, index = first_hit
   while hits.get(index) is some(hit) and hit.end <= end {
-    invariant first_hit <= index <= hits.size and start <= at <= end and draft.is_boundary(at)
-    invariant if index < hits.size { at <= hits[index].start }
     invariant every upto in at..=end {
       text.bytes + draft.bytes[at..upto]
         == (old text).bytes + replaced(draft, hits, forms, start, upto, index)
@@ -202,7 +200,6 @@ pub fn add_aired(
     index += 1
   }
 
-  proof search.hits_are_apart(draft, hits)
   proof skip_hits(draft, hits, forms, start, end, index, hits.size)
   proof stays_clean(text, draft, at, end)
   text.add(draft[at..end])

@@ -56,7 +56,6 @@ pub fn fits_on(starts: [Size], from: Size, pages: Size, room: Int) -> Bool {
 
   var end = from
   for page in 0..pages {
-    invariant end < starts.size
     invariant can_fit(starts, from, pages, room) == can_fit(starts, end, pages - page, room)
 
     spec before = end
@@ -78,8 +77,6 @@ pub fn fewest_pages(starts: [Size], max_pages: Size, room: Int) -> Size? {
   }
 
   for pages in 1..=max_pages {
-    invariant every fewer in 0..pages { not can_fit(starts, 0, fewer, room) }
-
     if fits_on(starts, 0, pages, room) { return pages }
   }
 
@@ -96,13 +93,11 @@ pub fn by_sentences(starts: [Size], ends_sentence: [Bool], pages: Size, room: In
 
   var ends = List<Size>(), from = 0
   for pages_left in reverse 0..pages {
-    invariant ends.size == pages - pages_left and from < starts.size
     invariant is_layout(ends, from) and all_have_room(starts, ends, room)
     invariant can_fit(starts, from, pages_left, room)
     invariant if pages_left > 0 { not can_fit(starts, from, pages_left - 1, room) }
 
     var end = last_that_fits(starts, from, room)
-    proof taking_all_is_best(starts, from, end, pages_left + 1, room)
 
     // If the rest doesn't fit after the last sentence end, it won't after an earlier one.
     if ends_sentence[from..end].find_last(true) is some(at)
@@ -110,7 +105,6 @@ pub fn by_sentences(starts: [Size], ends_sentence: [Bool], pages: Size, room: In
       end = from + at + 1
     }
 
-    prove has_room(starts, from, end, room)
     ends.push(end)
     from = end
   }
@@ -131,7 +125,6 @@ pub fn overrunning(starts: [Size], max_pages: Size, room: Int) -> List<Size> {
   while from < count {
     invariant is_layout(ends, from) and from <= count
     invariant ends.size <= max_pages and if from < count { ends.size < max_pages }
-    invariant if ends.size == 1 { from < count }
     invariant if all_have_room(starts, ends, room) {
       not can_fit(starts, from, max_pages - ends.size, room)
     }

@@ -137,66 +137,29 @@ pub fn fit(draft: Str, hits: [Hit], max_chars: Size, max_pages: PageCount) -> Pa
 
   line = crawl.fit(draft, hits, max_chars)
   proof one_line_is_a_page(draft, hits, line.forms, [line.text], [draft.size])
+
+  // What fits one page with a label fits one line without it.
   prove every choice: List<Form> {
     if choice.size == hits.size and can_fit(draft, hits, choice, 0, 1, max_chars) {
       line.overrun == 0
     }
-  } by {
-    one_page_fits_a_line(draft, hits, choice, 1, max_chars)
   }
 
   if line.overrun == 0 or max_pages == 1 { return Paged { lines: [line.text], forms: line.forms } }
 
   pieces = breaks.split(draft, hits)
   proof breaks.one_piece_has_no_break(draft, hits, pieces)
-  if pieces.size == 1 {
-    prove every choice: List<Form> {
-      every pages in 1..=max_pages {
-        if choice.size == hits.size { not can_fit(draft, hits, choice, 0, pages, max_chars) }
-      }
-    } by {
-      one_page_fits_a_line(draft, hits, choice, pages, max_chars)
-    }
-
-    return Paged { lines: [line.text], forms: line.forms }
-  }
+  if pieces.size == 1 { return Paged { lines: [line.text], forms: line.forms } }
 
   shortest = budget.short_from(crawl.savings_of(hits), 0)
-  prove shortest == forms_from(hits, 0)
   starts = measure(draft, hits, shortest, pieces)
-  prove every pages in 0..=max_pages {
-    layout.can_fit(starts, 0, pages, max_chars - label_size)
-      == can_fit(draft, hits, shortest, 0, pages, max_chars)
-  } by {
-    lengths_decide(draft, hits, shortest, pieces, starts, 0, pages, max_chars)
-  }
-
-  prove every choice: List<Form> {
-    every pages in 0..=max_pages {
-      if choice.size == hits.size and can_fit(draft, hits, choice, 0, pages, max_chars) {
-        can_fit(draft, hits, shortest, 0, pages, max_chars)
-      }
-    }
-  } by {
-    shorter_still_fits(draft, hits, choice, shortest, 0, pages, max_chars)
-  }
-
+  proof shortest_forms_decide(draft, hits, shortest, pieces, starts, max_pages, max_chars)
   if layout.fewest_pages(starts, max_pages, max_chars - label_size) is some(pages) {
     return fit_on(draft, hits, pieces, pages, max_chars)
   }
 
   // The line overran, so its forms are all short.
   overrun(draft, hits, line.forms, pieces, max_pages, max_chars)
-}
-
-// Whether the crawl is its draft in pages, as the first claims of `fit` say.
-spec fn is_faithful(draft: [u8], hits: [Hit], paged: Paged) -> Bool {
-  require search.are_in_order(draft, hits)
-
-  paged.forms.size == hits.size
-    and (if crawl.are_clean_lines(draft, hits) { are_clean(paged.lines) })
-    and (any ends: List<Size> { are_pages(draft, hits, paged.forms, ends, paged.lines) })
-    and rejoined(paged.lines, paged.lines.size) == crawl.aired(draft, hits, paged.forms)
 }
 
 // `pages` is the fewest that any choice of forms allows.
@@ -221,6 +184,7 @@ fn fit_on(draft: Str, hits: [Hit], pieces: [Piece], pages: PageCount, max_chars:
   Paged { lines, forms }
 }
 
+// Writes the pages of a crawl that no choice of forms and breaks can fit.
 fn overrun(
   draft: Str,
   hits: [Hit],
@@ -255,8 +219,9 @@ fn fall_back(draft: Str, hits: [Hit], pieces: [Piece], pages: Size, max_chars: S
   savings = crawl.savings_of(hits)
   var enough = 0, too_late = hits.size + 1
   while enough + 1 < too_late {
-    invariant 0 <= enough < too_late <= hits.size + 1
     invariant can_fit(draft, hits, forms_from(hits, enough), 0, pages, max_chars)
+
+    // Stopping at `too_late` would leave the crawl too long for its pages.
     invariant too_late > hits.size
       or not can_fit(draft, hits, forms_from(hits, too_late), 0, pages, max_chars)
 
@@ -285,13 +250,11 @@ fn measure(draft: Str, hits: [Hit], forms: [Form], pieces: [Piece]) -> List<Size
 
   var starts: List<Size> = [0], text = "", count = 0
   for index, piece in pieces {
-    invariant are_starts(draft, hits, forms, pieces, starts, index) and layout.are_rising(starts)
     invariant count == starts[index] and count <= text.size
 
     measured = text.size
     crawl.add_aired(edit text, draft, hits, forms, piece.start, piece.end, piece.first_hit)
     text.push(' ')
-    prove text.bytes[measured..] == aired_between(draft, hits, forms, piece.start, piece.end) + " "
     count += text[measured..].char_count()
     starts.push(count)
   }
@@ -299,7 +262,7 @@ fn measure(draft: Str, hits: [Hit], forms: [Form], pieces: [Piece]) -> List<Size
   starts
 }
 
-// `ends` is a layout of the pieces.
+// Returns each page of the layout `ends`, with its label.
 fn write(draft: Str, hits: [Hit], forms: [Form], pieces: [Piece], ends: [Size]) -> List<Text> {
   proved require search.are_in_order(draft, hits), forms.size == hits.size
   proved require breaks.are_pieces(draft, hits, pieces), layout.is_layout(ends, pieces.size)
@@ -310,22 +273,12 @@ fn write(draft: Str, hits: [Hit], forms: [Form], pieces: [Piece], ends: [Size]) 
   var lines = List<Text>(), from = 0
   for page, end in ends {
     invariant from == layout.first_piece(ends, page) and lines.size == page
-    invariant are_written(draft, hits, forms, pieces, ends, lines)
-    invariant if crawl.are_clean_lines(draft, hits) { are_clean(lines) }
 
     proof breaks.pieces_are_in_order(draft, hits, pieces)
     proof labels_are_alike(page, ends.size)
-    first = pieces[from]
+    Piece { start, first_hit, .. } = pieces[from]
     var line = "({page + 1}/{ends.size}) "
-    crawl.add_aired(
-      edit line,
-      draft,
-      hits,
-      forms,
-      first.start,
-      pieces[end - 1].end,
-      first.first_hit,
-    )
+    crawl.add_aired(edit line, draft, hits, forms, start, pieces[end - 1].end, first_hit)
     lines.push(line)
     from = end
   }

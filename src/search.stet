@@ -42,13 +42,6 @@ pub spec fn are_in_order(draft: [u8], hits: [Hit]) -> Bool {
   }
 }
 
-pub proof fn hits_are_apart(draft: [u8], hits: [Hit]) {
-  require are_in_order(draft, hits)
-  claim every later in 0..hits.size {
-    every earlier in 0..later { hits[earlier].end <= hits[later].start }
-  }
-}
-
 pub spec fn is_in_a_hit(hits: [Hit], at: Int) -> Bool {
   any hit in hits { hit.start <= at < hit.end }
 }

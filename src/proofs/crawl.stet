@@ -1,4 +1,4 @@
-// The lemmas behind the claims of `fit` and `add_aired`.
+// The lemmas behind the claims of `fit` and `add_aired`, and those that `paging` needs.
 part of crawl
 
 proof fn saved_after(savings: [Int], forms: [Form], last: Int, count: Int) {
@@ -140,10 +140,7 @@ proof fn cut_replaced(
   } else if at < hit.start {
     cut_replaced(draft, hits, forms, start, at, hit.start, count - 1)
   } else {
-    search.hits_are_apart(draft, hits)
-    prove hit.end <= at
     skip_hits(draft, hits, forms, at + 1, end, 0, count)
-    prove draft[hit.end..end] == draft[hit.end..at] + [draft[at]] + draft[at + 1..end]
   }
 }
 

@@ -12,8 +12,6 @@ proof fn taking_all_is_best(starts: [Size], from: Int, end: Int, pages: Int, roo
   } by {
     less_still_fits(starts, to, end, pages - 1, room)
   }
-
-  if can_fit(starts, end, pages - 1, room) { more_pages_still_fit(starts, end, pages - 1, room) }
 }
 
 proof fn less_still_fits(starts: [Size], from: Int, later: Int, pages: Int, room: Int) {
@@ -30,8 +28,6 @@ proof fn less_still_fits(starts: [Size], from: Int, later: Int, pages: Int, room
     if to <= later {
       less_still_fits(starts, to, later, pages - 1, room)
       more_pages_still_fit(starts, later, pages - 1, room)
-    } else {
-      prove has_room(starts, later, to, room)
     }
   }
 }

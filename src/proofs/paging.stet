@@ -10,6 +10,16 @@ spec fn forms_from(hits: [Hit], cut: Int) -> [Form] {
   })
 }
 
+// Whether the crawl is its draft in pages, as the first claims of `fit` say.
+spec fn is_faithful(draft: [u8], hits: [Hit], paged: Paged) -> Bool {
+  require search.are_in_order(draft, hits)
+
+  paged.forms.size == hits.size
+    and (if crawl.are_clean_lines(draft, hits) { are_clean(paged.lines) })
+    and (any ends: List<Size> { are_pages(draft, hits, paged.forms, ends, paged.lines) })
+    and rejoined(paged.lines, paged.lines.size) == crawl.aired(draft, hits, paged.forms)
+}
+
 // Whether `starts` has the lengths of the first `count` pieces, as `layout` takes them.
 spec fn are_starts(
   draft: [u8],
@@ -75,7 +85,6 @@ proof fn page_length(
 
   if to == from + 1 { return }
   page_length(draft, hits, forms, pieces, starts, from, to - 1)
-  prove pieces[to - 1].start == pieces[to - 2].end + 1 and is_break(draft, hits, pieces[to - 2].end)
   crawl.cut_stretch(draft, hits, forms, pieces[from].start, pieces[to - 2].end, pieces[to - 1].end)
 }
 
@@ -99,7 +108,6 @@ proof fn lengths_decide(
 
   if from == pieces.size { return }
   start = pieces[from].start
-  prove start == breaks.piece_start(pieces, from) and start <= draft.size
   if pages <= 0 { return }
 
   room = max_chars - label_size
@@ -110,7 +118,6 @@ proof fn lengths_decide(
   } by {
     page_length(draft, hits, forms, pieces, starts, from, to)
     lengths_decide(draft, hits, forms, pieces, starts, to, pages - 1, max_chars)
-    prove can_fit(draft, hits, forms, pieces[to - 1].end + 1, pages - 1, max_chars)
   }
 
   prove every end in start..=draft.size {
@@ -126,7 +133,6 @@ proof fn lengths_decide(
     } by {
       page_length(draft, hits, forms, pieces, starts, from, index + 1)
       lengths_decide(draft, hits, forms, pieces, starts, index + 1, pages - 1, max_chars)
-      prove layout.has_room(starts, from, index + 1, room)
     }
   }
 }
@@ -159,6 +165,37 @@ proof fn shorter_still_fits(
   }
 }
 
+// If any choice of forms fits on some number of pages, the shortest do, and their lengths show it.
+proof fn shortest_forms_decide(
+  draft: [u8],
+  hits: [Hit],
+  shortest: [Form],
+  pieces: [Piece],
+  starts: [Size],
+  max_pages: Int,
+  max_chars: Int,
+) {
+  require search.are_in_order(draft, hits), shortest == forms_from(hits, 0)
+  require breaks.are_pieces(draft, hits, pieces)
+  require are_starts(draft, hits, shortest, pieces, starts, pieces.size)
+  claim every pages in 0..=max_pages {
+    layout.can_fit(starts, 0, pages, max_chars - label_size)
+      == can_fit(draft, hits, shortest, 0, pages, max_chars)
+  } by {
+    lengths_decide(draft, hits, shortest, pieces, starts, 0, pages, max_chars)
+  }
+
+  claim every choice: List<Form> {
+    every pages in 0..=max_pages {
+      if choice.size == hits.size and can_fit(draft, hits, choice, 0, pages, max_chars) {
+        can_fit(draft, hits, shortest, 0, pages, max_chars)
+      }
+    }
+  } by {
+    shorter_still_fits(draft, hits, choice, shortest, 0, pages, max_chars)
+  }
+}
+
 proof fn last_cut_is_needed(draft: [u8], hits: [Hit], cut: Int, pages: Int, max_chars: Int) {
   require search.are_in_order(draft, hits)
   require cut >= hits.size
@@ -181,16 +218,6 @@ proof fn last_cut_is_needed(draft: [u8], hits: [Hit], cut: Int, pages: Int, max_
       max_chars,
     )
   }
-}
-
-proof fn one_page_fits_a_line(draft: [u8], hits: [Hit], forms: [Form], pages: Int, max_chars: Int) {
-  require search.are_in_order(draft, hits), forms.size == hits.size
-  require pages == 1 or every at in 0..draft.size { not is_break(draft, hits, at) }
-  claim if can_fit(draft, hits, forms, 0, pages, max_chars) {
-    crawl.aired(draft, hits, forms).char_count() <= max_chars
-  }
-
-  crawl.whole_draft(draft, hits, forms)
 }
 
 proof fn one_line_is_a_page(draft: [u8], hits: [Hit], forms: [Form], lines: [Text], ends: [Size]) {
@@ -250,11 +277,6 @@ proof fn lines_are_pages(
     page_start(offsets, page) == pieces[layout.first_piece(ends, page)].start
   }
 
-  prove every page in 0..ends.size - 1 { is_break(draft, hits, offsets[page]) } by {
-    prove pieces[ends[page]].start == offsets[page] + 1
-  }
-
-  prove are_pages(draft, hits, forms, offsets, lines)
   pages_rejoin(draft, hits, forms, offsets, lines, lines.size)
   crawl.whole_draft(draft, hits, forms)
 }
