@@ -2,13 +2,13 @@
 
 ## Open questions
 
-- **Should a page that a viewer can't see be avoided?** A zero-width space or a direction mark that stands alone between two spaces is a word of the joined draft, and the spaces beside it are breaks. So it can end up on a page of its own, which shows only its label.
+- **Should a form that's only a period be allowed?** It airs as nothing before a period of the draft's own. So if another abbreviation touches it in front, that one's last period ends up beside the draft's: with rows `#,NO.,NO.` and `*,.,.`, the draft `#*.` airs as `NO..`. The first form keeps its period, since the very next character of the draft isn't one. Refusing such a table would close this one gap in rule 14.
 
 ## Rules that must always hold
 
 1. An abbreviation is expanded only where it stands as a whole word. EVAC is never found inside EVACUEE.
 2. Where several entries stand at the same place, the longest wins, and no abbreviation is passed over unless it starts inside an earlier one.
-3. What goes to air is the joined draft with each abbreviation replaced by one of its own two forms. Nothing else changes, and an expansion is never expanded again. A crawl of several pages is that text once its labels are taken off and its pages are joined by single spaces.
+3. What goes to air is the joined draft with each abbreviation replaced by one of its own two forms, less the period that rule 14 drops. Nothing else changes, and an expansion is never expanded again. A crawl of several pages is that text once its labels are taken off and its pages are joined by single spaces.
 4. If any choice of forms and breaks fits within the pages allowed, every page fits the budget, label included, and no choice takes fewer pages.
 5. Later expansions fall back before earlier ones, and falling back stops as soon as the crawl fits on that fewest number of pages.
 6. If nothing fits, every entry is short, nothing is cut off, and each page's overrun is reported to the character.
@@ -19,12 +19,15 @@
 11. No crawl is written for a draft that's blank or has a control character other than white space.
 12. A page breaks only at a space of the joined draft, and never inside a matched abbreviation or its expansion, or between a digit and a letter.
 13. Without `--pages`, with `--pages 1`, or if the crawl fits one line or has no break, it's one line with no label, and its report names no page.
+14. A form's last period never airs directly before a period of the draft's own, which is one that's part of no matched abbreviation. No other character of a form is dropped.
+15. Every period that the operator typed outside an abbreviation airs.
+16. If no period comes directly after an abbreviation, every form airs and is counted as the table has it.
 
 ## Other rules
 
 - A character is a Unicode code point. A letter typed with a separate combining accent counts as two, so the count is never below what a viewer sees.
 - "The longest entry that fits" is the longest that fits the draft's words. The budget chooses between an entry's two forms, and never between entries.
-- A short form may be longer than its full form, and is then never used to make room. But when nothing fits it's written like every other short form, and the overrun is that of the text as written.
+- The budget counts a form as it airs at its place, so without a period that's dropped. A short form may then be no shorter than its full form, or even longer, and is never used to make room if so. But when nothing fits it's written like every other short form, and the overrun is that of the text as written.
 - A crawl is written even if its report can't be, and the exit code is then 4 in place of 0, whichever kind of line was lost. A caller that airs only on 0 should accept 4 too. An overrun is still 1, with or without its report.
 - A missed abbreviation costs more than a false alarm, so every word in capitals is listed as shorthand unless it's known to be plain. The words of the full forms count as plain. README.md has the whole rule.
 - Positions in the report count characters from 1 in the joined draft. The line ending after the output doesn't count against the budget.
@@ -36,8 +39,8 @@
 - An emoji is no part of a word, though a keycap's digit carries on a word that's right before it.
 - Accents aren't normalized, so the table and the draft have to encode them the same way.
 - Once a later expansion has fallen back it stays short, even if an earlier fallback then leaves room for it, or its own page had room all along.
-- An entry whose two forms are the same text is never listed as a fallback.
-- An expansion airs as it was typed if its form is the same text as its abbreviation in the joined draft. So an N that falls back to N isn't doubtful.
+- An entry whose two forms are the same text in the table is never listed as a fallback. One whose forms differ only by a dropped period is listed in an overrun, though the two air alike.
+- An expansion airs as it was typed if its form, as the table has it, is the same text as its abbreviation in the joined draft. So an N that falls back to N isn't doubtful.
 - A plain word is still plain with 'S after it, or with S if it has at least three letters and that doesn't make it a word of an abbreviation.
 - An abbreviation that's run into something else is noticed across an apostrophe, a period or a digit, and before a plural S. Other endings hide it, as in EVACing.
 - Invisible characters are ignored in guessing at shorthand, but not in matching. So EVAC with a soft hyphen inside it is listed, and isn't expanded.
@@ -46,3 +49,4 @@
 - A cell or a draft that has only white space and invisible characters is blank. Format characters around an abbreviation, such as a byte order mark or a direction mark, are trimmed too.
 - Only the two characters right beside a space decide whether it's a break or a sentence end. A separate accent or an invisible character is neither a letter nor a digit, so a page may break in CAFÉ 9 if the É is an E with a separate accent.
 - A page takes at least as far as its first break even if the budget has no room for its label.
+- A form whose period has an invisible character after it, such as a direction mark, doesn't end in a period, and so keeps it.
