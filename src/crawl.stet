@@ -8,8 +8,7 @@ import ./search { Hit, gap_start }
 // `forms` has the form that each hit was written in, and `overrun` is 0 if the text fits.
 pub data Crawl { text: Text, forms: List<Form>, overrun: Int }
 
-// The draft with each hit replaced by the chosen one of its entry's forms, and nothing else
-// changed.
+// The draft with each hit replaced by the `form_text` of its chosen form, and nothing else changed.
 pub spec fn aired(draft: [u8], hits: [Hit], forms: [Form]) -> [u8] {
   require search.are_in_order(draft, hits), forms.size == hits.size
 
@@ -24,7 +23,7 @@ spec fn aired_through(draft: [u8], hits: [Hit], forms: [Form], count: Int) -> [u
   hit = hits[count - 1]
   aired_through(draft, hits, forms, count - 1)
     + draft[gap_start(hits, count - 1)..hit.start]
-    + if forms[count - 1] is :full { hit.entry.full.bytes } else { hit.entry.short.bytes }
+    + form_text(draft, hits, hit, forms[count - 1])
 }
 
 // What airs for `draft[start..end]`: the same, for the hits that lie within it.
@@ -54,12 +53,27 @@ spec fn replaced(
   }
 
   replaced(draft, hits, forms, start, hit.start, count - 1)
-    + form_text(hit, forms[count - 1])
+    + form_text(draft, hits, hit, forms[count - 1])
     + draft[hit.end..end]
 }
 
-pub spec fn form_text(hit: Hit, form: Form) -> [u8] {
+// What airs for a hit: its form, less a last period if the draft has its own right after.
+pub spec fn form_text(draft: [u8], hits: [Hit], hit: Hit, form: Form) -> [u8] {
+  text = table_text(hit, form)
+  if text.last() is some('.') and is_own_period(draft, hits, hit.end) {
+    text[..text.size - 1]
+  } else {
+    text
+  }
+}
+
+spec fn table_text(hit: Hit, form: Form) -> [u8] {
   if form is :full { hit.entry.full.bytes } else { hit.entry.short.bytes }
+}
+
+// Whether the byte at `at` is a period that was typed outside every abbreviation.
+spec fn is_own_period(draft: [u8], hits: [Hit], at: Int) -> Bool {
+  draft.get(at) is some('.') and not search.is_in_a_hit(hits, at)
 }
 
 // Whether `count` is the number of hits that start before `at`.
@@ -67,8 +81,8 @@ pub spec fn are_hits_before(hits: [Hit], count: Int, at: Int) -> Bool {
   0 <= count <= hits.size and every index, hit in hits { (hit.start < at) == (index < count) }
 }
 
-pub spec fn has_shorter_form(hit: Hit) -> Bool {
-  hit.entry.short.bytes.char_count() < hit.entry.full.bytes.char_count()
+pub spec fn has_shorter_form(draft: [u8], hits: [Hit], hit: Hit) -> Bool {
+  form_text(draft, hits, hit, :short).char_count() < form_text(draft, hits, hit, :full).char_count()
 }
 
 pub spec fn are_clean_lines(draft: [u8], hits: [Hit]) -> Bool {
@@ -99,8 +113,8 @@ pub fn fit(draft: Str, hits: [Hit], max_chars: Size) -> Crawl {
   // too.
   claim every index, form in result.forms {
     if result.overrun == 0 and form is :short {
-      has_shorter_form(hits[index]) and every later in index..hits.size {
-        if has_shorter_form(hits[later]) { result.forms[later] is :short }
+      has_shorter_form(draft, hits, hits[index]) and every later in index..hits.size {
+        if has_shorter_form(draft, hits, hits[later]) { result.forms[later] is :short }
       }
     }
   }
@@ -114,7 +128,7 @@ pub fn fit(draft: Str, hits: [Hit], max_chars: Size) -> Crawl {
 
   all_full = List.filled(hits.size, Form.full)
   excess = write(draft, hits, all_full).char_count() - max_chars
-  savings = savings_of(hits)
+  savings = savings_of(draft, hits)
   forms = budget.choose_forms(savings, excess) else List.filled(hits.size, Form.short)
   text = write(draft, hits, forms)
 
@@ -137,9 +151,31 @@ pub fn fit(draft: Str, hits: [Hit], max_chars: Size) -> Crawl {
   Crawl { overrun: max(text.char_count() - max_chars, 0), text, forms }
 }
 
-// The number of characters by which each hit's short form is shorter than its full form.
-pub fn savings_of(hits: [Hit]) -> List<Int> {
-  hits.map(hit => hit.entry.full.char_count() - hit.entry.short.char_count())
+// The number of characters by which each hit's short form airs shorter than its full form.
+pub fn savings_of(draft: Str, hits: [Hit]) -> List<Int> {
+  proved require search.are_in_order(draft, hits)
+
+  hits.map(hit => {
+    expansion(draft, hits, hit, :full).char_count()
+      - expansion(draft, hits, hit, :short).char_count()
+  })
+}
+
+// What airs for the hit. Where its form and its sentence both end in a period, it's the form's that
+// goes, so the draft's is still there to end a page.
+fn expansion(draft: Str, hits: [Hit], hit: Hit, form: Form) -> Str {
+  from hit
+  proved require search.are_in_order(draft, hits)
+  claim result.bytes == form_text(draft, hits, hit, form)
+
+  text: Str = if form is :full { hit.entry.full } else { hit.entry.short }
+  if draft.get(hit.end) is some('.')
+      and text.strip_suffix(".") is some(stem)
+      and not search.is_matched(draft, hits, hit.end) {
+    return stem
+  }
+
+  text
 }
 
 fn write(draft: Str, hits: [Hit], forms: [Form]) -> Text {
@@ -191,11 +227,7 @@ pub fn add_aired(
 
     proof stays_clean(text, draft, at, hit.start)
     text.add(draft[at..hit.start])
-    match forms[index] {
-      :full => text.add(hit.entry.full)
-      :short => text.add(hit.entry.short)
-    }
-
+    text.add(expansion(draft, hits, hit, forms[index]))
     at = hit.end
     index += 1
   }

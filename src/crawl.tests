@@ -7,6 +7,14 @@ const desk_table = """
   HR,HOUR,60 MIN
   CYN,CAÑÓN,CAÑ
   GO,EVAC RTE,EVAC
+  CNTY,COUNTY,CO.
+  PM,P.M.,PM
+  MT,MTN,MT.
+  MORE,AND SO ON...,ETC.
+  #,NO.,NO.
+  .5,.50,.5
+  *,.,.
+  WIDE,W\u{ff0e},W.\u{200e}
   """
 
 // Returns the text for air, and its overrun.
@@ -46,4 +54,42 @@ test "the budget counts characters, and not bytes" {
 test "an expansion isn't searched again" {
   expect fitted("GO", 100) == ("EVAC RTE", 0)
   expect fitted("GO", 4) == ("EVAC", 0)
+}
+
+test "a form loses its last period before one of the draft's, and only that one" {
+  expect fitted("9 PM.", 100) == ("9 P.M.", 0)
+  expect fitted("CNTY.", 6) == ("CO.", 0)
+  expect fitted("PM.. PM...", 100) == ("P.M.. P.M...", 0)
+  expect fitted("MORE.", 100) == ("AND SO ON...", 0)
+}
+
+test "a form keeps its period before anything else" {
+  after = each("", ",", "!", ").", " .", "…", "\u{2024}", "\u{fe52}", "\u{ff0e}", "\u{200e}.")
+  expect fitted("PM{after}", 100) == ("P.M.{after}", 0)
+}
+
+test "a form keeps its period before one that's part of an abbreviation" {
+  expect fitted("#.5 #. 6", 100) == ("NO..50 NO. 6", 0)
+}
+
+test "a form that doesn't end in an ordinary period airs whole" {
+  expect fitted("WIDE.", 100) == ("W\u{ff0e}.", 0)
+  expect fitted("WIDE.", 0) == ("W.\u{200e}.", 4)
+}
+
+test "a form that's only a period leaves the draft's" {
+  expect fitted("*.", 1) == (".", 0)
+  expect fitted("#*.", 100) == ("NO..", 0)
+}
+
+test "a dropped period doesn't count against the budget" {
+  expect fitted("9 PM.", 6) == ("9 P.M.", 0)
+  expect fitted("EVAC CNTY.", 12) == ("EVACUATE CO.", 0)
+  expect fitted("EVAC PM.", 11) == ("LEAVE PM.", 0)
+  expect fitted("CNTY.", 2) == ("CO.", 1)
+}
+
+test "a form that's shorter only once its period is dropped makes room" {
+  expect fitted("MT.", 3) == ("MT.", 0)
+  expect fitted("EVAC MT.", 12) == ("EVACUATE MT.", 0)
 }

@@ -80,9 +80,9 @@ spec fn are_late_and_needed(
 
   every index, form in forms {
     if form is :short {
-      crawl.has_shorter_form(hits[index])
+      crawl.has_shorter_form(draft, hits, hits[index])
         and (every later in index..hits.size {
-          if crawl.has_shorter_form(hits[later]) { forms[later] is :short }
+          if crawl.has_shorter_form(draft, hits, hits[later]) { forms[later] is :short }
         })
         and not can_fit(draft, hits, crawl.full_through(forms, index), 0, pages, max_chars)
     }
@@ -151,7 +151,7 @@ pub fn fit(draft: Str, hits: [Hit], max_chars: Size, max_pages: PageCount) -> Pa
   proof breaks.one_piece_has_no_break(draft, hits, pieces)
   if pieces.size == 1 { return Paged { lines: [line.text], forms: line.forms } }
 
-  shortest = budget.short_from(crawl.savings_of(hits), 0)
+  shortest = budget.short_from(crawl.savings_of(draft, hits), 0)
   starts = measure(draft, hits, shortest, pieces)
   proof shortest_forms_decide(draft, hits, shortest, pieces, starts, max_pages, max_chars)
   if layout.fewest_pages(starts, max_pages, max_chars - label_size) is some(pages) {
@@ -165,8 +165,8 @@ pub fn fit(draft: Str, hits: [Hit], max_chars: Size, max_pages: PageCount) -> Pa
 // `pages` is the fewest that any choice of forms allows.
 fn fit_on(draft: Str, hits: [Hit], pieces: [Piece], pages: PageCount, max_chars: Size) -> Paged {
   proved require search.are_in_order(draft, hits), breaks.are_pieces(draft, hits, pieces), pages > 1
-  proved require can_fit(draft, hits, forms_from(hits, 0), 0, pages, max_chars)
-  proved require not can_fit(draft, hits, forms_from(hits, 0), 0, pages - 1, max_chars)
+  proved require can_fit(draft, hits, forms_from(draft, hits, 0), 0, pages, max_chars)
+  proved require not can_fit(draft, hits, forms_from(draft, hits, 0), 0, pages - 1, max_chars)
   claim is_faithful(draft, hits, result) and result.lines.size == pages
   claim all_fit(result.lines, max_chars)
   claim are_late_and_needed(draft, hits, result.forms, pages, max_chars)
@@ -175,7 +175,7 @@ fn fit_on(draft: Str, hits: [Hit], pieces: [Piece], pages: PageCount, max_chars:
   starts = measure(draft, hits, forms, pieces)
   proof lengths_decide(draft, hits, forms, pieces, starts, 0, pages, max_chars)
   proof lengths_decide(draft, hits, forms, pieces, starts, 0, pages - 1, max_chars)
-  proof shorter_still_fits(draft, hits, forms, forms_from(hits, 0), 0, pages - 1, max_chars)
+  proof shorter_still_fits(draft, hits, forms, forms_from(draft, hits, 0), 0, pages - 1, max_chars)
   ends_sentence = pieces.map(piece => piece.ends_sentence)
   ends = layout.by_sentences(starts, ends_sentence, pages, max_chars - label_size)
   lines = write(draft, hits, forms, pieces, ends)
@@ -212,22 +212,22 @@ fn overrun(
 // never makes a layout worse, so a binary search finds where to stop.
 fn fall_back(draft: Str, hits: [Hit], pieces: [Piece], pages: Size, max_chars: Size) -> List<Form> {
   proved require search.are_in_order(draft, hits), breaks.are_pieces(draft, hits, pieces)
-  proved require can_fit(draft, hits, forms_from(hits, 0), 0, pages, max_chars)
+  proved require can_fit(draft, hits, forms_from(draft, hits, 0), 0, pages, max_chars)
   claim result.size == hits.size and can_fit(draft, hits, result, 0, pages, max_chars)
   claim are_late_and_needed(draft, hits, result, pages, max_chars)
 
-  savings = crawl.savings_of(hits)
+  savings = crawl.savings_of(draft, hits)
   var enough = 0, too_late = hits.size + 1
   while enough + 1 < too_late {
-    invariant can_fit(draft, hits, forms_from(hits, enough), 0, pages, max_chars)
+    invariant can_fit(draft, hits, forms_from(draft, hits, enough), 0, pages, max_chars)
 
     // Stopping at `too_late` would leave the crawl too long for its pages.
     invariant too_late > hits.size
-      or not can_fit(draft, hits, forms_from(hits, too_late), 0, pages, max_chars)
+      or not can_fit(draft, hits, forms_from(draft, hits, too_late), 0, pages, max_chars)
 
     cut = (enough + too_late) / 2
     forms = budget.short_from(savings, cut)
-    prove forms == forms_from(hits, cut)
+    prove forms == forms_from(draft, hits, cut)
     starts = measure(draft, hits, forms, pieces)
     proof lengths_decide(draft, hits, forms, pieces, starts, 0, pages, max_chars)
     if layout.fits_on(starts, 0, pages, max_chars - label_size) {
@@ -238,7 +238,7 @@ fn fall_back(draft: Str, hits: [Hit], pieces: [Piece], pages: Size, max_chars: S
   }
 
   proof last_cut_is_needed(draft, hits, enough, pages, max_chars)
-  prove budget.short_from(savings, enough) == forms_from(hits, enough)
+  prove budget.short_from(savings, enough) == forms_from(draft, hits, enough)
   budget.short_from(savings, enough)
 }
 

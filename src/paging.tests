@@ -7,6 +7,8 @@ const desk_table = """
   HR,HOUR,60 MIN
   CYN,CAÑÓN,CAÑ
   FF WRNG,FLASH FLOOD WARNING,FLOOD WARNING
+  PM,P.M.,PM
+  MT,MTN,MT.
   """
 
 fn paged(draft: Str, max_chars: Size, max_pages: PageCount) -> List<Text> {
@@ -52,4 +54,9 @@ test "the ninth page is the last" {
   draft = "A B C D E F G H I"
   expect paged(draft, 7, 9).last() == "(9/9) I"
   expect paged("{draft} J", 7, 9).last() == "(9/9) I J"
+}
+
+test "a dropped period doesn't count against a page" {
+  expect paged("GO BY 9 PM. SOON AFTER", 18, 9) == ["(1/2) GO BY 9 P.M.", "(2/2) SOON AFTER"]
+  expect paged("EVAC NOW AVOID THE MT.", 19, 9) == ["(1/2) EVACUATE NOW", "(2/2) AVOID THE MT."]
 }

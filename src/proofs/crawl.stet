@@ -7,9 +7,11 @@ proof fn saved_after(savings: [Int], forms: [Form], last: Int, count: Int) {
     == budget.saved(savings, forms, count) - budget.saved(savings, forms, min(last + 1, count))
 }
 
-spec fn are_savings(savings: [Int], hits: [Hit]) -> Bool {
+spec fn are_savings(draft: [u8], hits: [Hit], savings: [Int]) -> Bool {
   savings.size == hits.size and every index, hit in hits {
-    savings[index] == hit.entry.full.bytes.char_count() - hit.entry.short.bytes.char_count()
+    savings[index]
+      == form_text(draft, hits, hit, :full).char_count()
+        - form_text(draft, hits, hit, :short).char_count()
   }
 }
 
@@ -21,7 +23,7 @@ proof fn length_after_savings(
   all_full: [Form],
   forms: [Form],
 ) {
-  require search.are_in_order(draft, hits), are_savings(savings, hits)
+  require search.are_in_order(draft, hits), are_savings(draft, hits, savings)
   require forms.size == hits.size,
     all_full.size == hits.size,
     every form in all_full { form is :full }
@@ -39,7 +41,9 @@ proof fn length_through(
   forms: [Form],
   count: Int,
 ) {
-  require search.are_in_order(draft, hits), are_savings(savings, hits), 0 <= count <= hits.size
+  require search.are_in_order(draft, hits),
+    are_savings(draft, hits, savings),
+    0 <= count <= hits.size
   require forms.size == hits.size,
     all_full.size == hits.size,
     every form in all_full { form is :full }
@@ -144,9 +148,10 @@ proof fn cut_replaced(
   }
 }
 
-pub spec fn are_no_longer(hits: [Hit], shorter: [Form], longer: [Form]) -> Bool {
+pub spec fn are_no_longer(draft: [u8], hits: [Hit], shorter: [Form], longer: [Form]) -> Bool {
   shorter.size == hits.size and longer.size == hits.size and every index, hit in hits {
-    form_text(hit, shorter[index]).char_count() <= form_text(hit, longer[index]).char_count()
+    form_text(draft, hits, hit, shorter[index]).char_count()
+      <= form_text(draft, hits, hit, longer[index]).char_count()
   }
 }
 
@@ -159,7 +164,7 @@ pub proof fn shorter_forms_air_less(
   end: Int,
   count: Int,
 ) {
-  require search.are_in_order(draft, hits), are_no_longer(hits, shorter, longer)
+  require search.are_in_order(draft, hits), are_no_longer(draft, hits, shorter, longer)
   require 0 <= start <= end <= draft.size, 0 <= count <= hits.size
   decreases count
   claim replaced(draft, hits, shorter, start, end, count).char_count()

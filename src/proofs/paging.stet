@@ -2,11 +2,15 @@
 part of paging
 
 // The forms when every expansion from `cut` on falls back, if that makes it shorter.
-spec fn forms_from(hits: [Hit], cut: Int) -> [Form] {
+spec fn forms_from(draft: [u8], hits: [Hit], cut: Int) -> [Form] {
   claim result.size == hits.size
 
   range_list(0, hits.size).map(index => {
-    if index >= cut and crawl.has_shorter_form(hits[index]) { Form.short } else { Form.full }
+    if index >= cut and crawl.has_shorter_form(draft, hits, hits[index]) {
+      Form.short
+    } else {
+      Form.full
+    }
   })
 }
 
@@ -146,7 +150,9 @@ proof fn shorter_still_fits(
   pages: Int,
   max_chars: Int,
 ) {
-  require search.are_in_order(draft, hits), crawl.are_no_longer(hits, shorter, longer), start >= 0
+  require search.are_in_order(draft, hits),
+    crawl.are_no_longer(draft, hits, shorter, longer),
+    start >= 0
   decreases pages
   claim if can_fit(draft, hits, longer, start, pages, max_chars) {
     can_fit(draft, hits, shorter, start, pages, max_chars)
@@ -175,7 +181,7 @@ proof fn shortest_forms_decide(
   max_pages: Int,
   max_chars: Int,
 ) {
-  require search.are_in_order(draft, hits), shortest == forms_from(hits, 0)
+  require search.are_in_order(draft, hits), shortest == forms_from(draft, hits, 0)
   require breaks.are_pieces(draft, hits, pieces)
   require are_starts(draft, hits, shortest, pieces, starts, pieces.size)
   claim every pages in 0..=max_pages {
@@ -199,10 +205,10 @@ proof fn shortest_forms_decide(
 proof fn last_cut_is_needed(draft: [u8], hits: [Hit], cut: Int, pages: Int, max_chars: Int) {
   require search.are_in_order(draft, hits)
   require cut >= hits.size
-    or not can_fit(draft, hits, forms_from(hits, cut + 1), 0, pages, max_chars)
-  claim are_late_and_needed(draft, hits, forms_from(hits, cut), pages, max_chars)
+    or not can_fit(draft, hits, forms_from(draft, hits, cut + 1), 0, pages, max_chars)
+  claim are_late_and_needed(draft, hits, forms_from(draft, hits, cut), pages, max_chars)
 
-  forms = forms_from(hits, cut)
+  forms = forms_from(draft, hits, cut)
   prove every index in 0..hits.size {
     if index >= cut {
       not can_fit(draft, hits, crawl.full_through(forms, index), 0, pages, max_chars)
@@ -212,7 +218,7 @@ proof fn last_cut_is_needed(draft: [u8], hits: [Hit], cut: Int, pages: Int, max_
       draft,
       hits,
       crawl.full_through(forms, index),
-      forms_from(hits, cut + 1),
+      forms_from(draft, hits, cut + 1),
       0,
       pages,
       max_chars,
