@@ -590,12 +590,12 @@ const token_rows: List<Row> = [
 
 // The model tries every choice of forms and breaks, so the drafts are short. Each is run at every
 // budget from less than a label up to the one where it fits one line.
-fn compare_pages_with_model(tokens: [Token], max_pages: Int) {
-  typed = tokens.map(token => token.text).join(" ")
-  rows = token_rows.map(row => "{row.abbreviation},{row.full},{row.short}").join("\n")
-  write_file("tokens.csv", "abbreviation,full,short\n{rows}")
+fn compare_pages_with_model(rows: [Row], words: [Str], max_pages: Int) {
+  typed = words.join(" ")
+  lines = rows.map(row => "{row.abbreviation},{row.full},{row.short}").join("\n")
+  write_file("tokens.csv", "abbreviation,full,short\n{lines}")
   for budget in 5..100 {
-    expected = model.expected(typed, token_rows, budget, max_pages)
+    expected = model.expected(typed, rows, budget, max_pages)
     outcome = run_command("-t tokens.csv -b {budget} --pages {max_pages}", input: typed)
     expect (typed, budget, outcome) == (typed, budget, expected)
     if expected.exit_code == 0 and expected.stdout.lines().size == 1 { return }
@@ -606,7 +606,7 @@ type Tokens = List<Token> where 1 <= it.size <= 6
 
 test "matches a plain model over several pages" (tokens: Tokens, max_pages: PageCount)
     with scenarios {
-  with_tool(() => compare_pages_with_model(tokens, max_pages))
+  with_tool(() => compare_pages_with_model(token_rows, tokens.map(token => token.text), max_pages))
 }
 
 // Drawn drafts are mostly too short to need a third page.
@@ -615,7 +615,33 @@ test "matches a plain model on drafts of many pages" with scenarios {
   with_tool(() => {
     for max_pages in [2, 3, 4, 9] {
       tokens = List.filled_by(10, _ => Token.all[rng.below(Token.all.size)])
-      compare_pages_with_model(tokens, max_pages)
+      compare_pages_with_model(token_rows, tokens.map(token => token.text), max_pages)
+    }
+  })
+}
+
+// A dropped period makes the saving of these rows larger, smaller, nothing, something, or the same.
+const dotted_rows: List<Row> = [
+  Row { abbreviation: "CNTY", full: "COUNTY", short: "CO." },
+  Row { abbreviation: "PM", full: "P.M.", short: "PM" },
+  Row { abbreviation: "JR", full: "JR.", short: "JR" },
+  Row { abbreviation: "MT", full: "MTN", short: "MT." },
+  Row { abbreviation: "U.S.", full: "U.S.A.", short: "U.S." },
+  Row { abbreviation: "#", full: "NO..", short: "." },
+  Row { abbreviation: ".5", full: "0.5", short: ".5" },
+]
+
+test "matches a plain model on forms that end in a period" with scenarios {
+  var rng = random.new(each(0..8))
+  endings = ["", ".", ".", ".", "..", "!", ".5"]
+  with_tool(() => {
+    for max_pages in [1, 2, 3, 9] {
+      words = List.filled_by(6, _ => {
+        row = dotted_rows[rng.below(dotted_rows.size)]
+        "{row.abbreviation}{endings[rng.below(endings.size)]}"
+      })
+
+      compare_pages_with_model(dotted_rows, words.map(word => word[..]), max_pages)
     }
   })
 }

@@ -14,6 +14,9 @@ pub table Spelling | text: Str {
   x_dash           | "X-"
   dash             | "-"
   x_quote_e        | "X'É"
+  x_period         | "X."
+  period_x         | ".X"
+  period           | "."
 }
 
 pub table Separator | text: Str {
@@ -26,6 +29,8 @@ pub table Separator | text: Str {
   hyphen            | "-"
   slash             | "/"
   quote             | "'"
+  period            | "."
+  sentence_end      | ". "
 }
 
 pub table Control | text: Str {
@@ -134,19 +139,31 @@ fn written(chars: [Char], found: [Use], is_short: [Bool]) -> Text {
   var text = "", at = 0
   for index, use in found {
     text.add(text_of(chars[at..use.at]))
-    text.add(if is_short[index] { use.row.short } else { use.row.full })
     at = use.at + use.row.abbreviation.char_count()
+    var form = (if is_short[index] { use.row.short } else { use.row.full }).char_list()
+    if form is [.., '.'] and chars[at..] is ['.', ..] and not is_matched(found, at) {
+      _ = form.pop()
+    }
+
+    text.add(text_of(form))
   }
 
   text + text_of(chars[at..])
 }
 
+// Makes one more fallback, if the crawl is then shorter.
+fn fall_back(chars: [Char], found: [Use], edit is_short: List<Bool>, index: Int) {
+  before = written(chars, found, is_short).char_count()
+  is_short[index] = true
+  if written(chars, found, is_short).char_count() >= before { is_short[index] = false }
+}
+
 // Tries no fallback, then one more at a time from the end, and at last every short form.
 fn choose(chars: [Char], found: [Use], budget: Int) -> List<Bool> {
   var is_short = List.filled(found.size, false)
-  for index, use in reverse found {
+  for index in reverse 0..found.size {
     if written(chars, found, is_short).char_count() <= budget { break }
-    is_short[index] = use.row.short.char_count() < use.row.full.char_count()
+    fall_back(chars, found, edit is_short, index)
   }
 
   if written(chars, found, is_short).char_count() <= budget { return is_short }
@@ -221,9 +238,9 @@ fn Draft.fewest_pages(self, max_pages: Int, budget: Int) -> Int? {
 
 fn Draft.fitted(self, count: Int, budget: Int) -> (List<Bool>, List<Text>) {
   var is_short = List.filled(@found.size, false)
-  for index, use in reverse @found {
+  for index in reverse 0..@found.size {
     if @fits(is_short, 0, 1, count, budget) { break }
-    is_short[index] = use.row.short.char_count() < use.row.full.char_count()
+    fall_back(@chars, @found, edit is_short, index)
   }
 
   var pages = List<Text>(), from = 0
