@@ -168,6 +168,16 @@ fn expansion(draft: Str, hits: [Hit], hit: Hit, form: Form) -> Str {
   proved require search.are_in_order(draft, hits)
   claim result.bytes == form_text(draft, hits, hit, form)
 
+  // A viewer misses nothing of a form: all of it airs, or the draft's next character completes it.
+  spec listed = table_text(hit, form)
+  claim result.bytes == listed
+    or (hit.end < draft.size
+      and result.bytes + [draft[hit.end]] == listed
+      and draft[hit.end] == '.')
+
+  // It doesn't double a period of the draft's own, unless the table has it doubled.
+  claim if is_own_period(draft, hits, hit.end) and result.ends_with(".") { listed.ends_with("..") }
+
   text: Str = if form is :full { hit.entry.full } else { hit.entry.short }
   if draft.get(hit.end) is some('.')
       and text.strip_suffix(".") is some(stem)
@@ -235,6 +245,18 @@ pub fn add_aired(
   proof skip_hits(draft, hits, forms, start, end, index, hits.size)
   proof stays_clean(text, draft, at, end)
   text.add(draft[at..end])
+}
+
+// Whatever the forms are, each period that was typed outside an abbreviation airs in its place.
+pub proof fn typed_period_airs(draft: [u8], hits: [Hit], forms: [Form], at: Int) {
+  require search.are_in_order(draft, hits), forms.size == hits.size, is_own_period(draft, hits, at)
+  claim aired(draft, hits, forms)
+    == aired_between(draft, hits, forms, 0, at)
+      + "."
+      + aired_between(draft, hits, forms, at + 1, draft.size)
+
+  whole_draft(draft, hits, forms)
+  cut_stretch(draft, hits, forms, 0, at, draft.size)
 }
 
 // The same forms, but full up to and including the one at `last`.
