@@ -37,6 +37,17 @@ If nothing fits, the whole crawl is still written, with every entry short.
 | 3 | The crawl couldn't be written in full. |
 | 4 | The crawl fits and was written, but its report couldn't be. It can air, but nobody has seen what the desk should check. |
 
+## A form that ends in a period
+
+Where the form that airs ends in a period, and the very next character of the joined draft is a period that's part of no matched abbreviation, the form airs without its last period. That goes for full and short forms, on one line or over pages, and the budget counts only what airs. The report still quotes and compares forms as the table has them.
+
+    $ echo 'TOR WRNG FOR POLK CNTY.' | out/crawl --table examples/desk.csv --budget 30
+    TORNADO WARNING FOR POLK CO.
+    fallback at character 19: CNTY is written as "CO.", not "COUNTY"
+    unrecognized at character 14: POLK
+
+Just that one period goes, and only the ordinary one, U+002E, counts. With the row `PM,P.M.,PM`, "9 PM...EVAC" airs as "9 P.M...EVACUATE". A form keeps its period before anything else, and at the end of the draft. The draft's period still ends a sentence for a page, and periods that were doubled elsewhere air as typed.
+
 ## Pages
 
 `--pages M` lets the crawl take up to M pages, from 1 to 9. Each page is one line, and the budget applies to each, label included.
@@ -63,6 +74,8 @@ If nothing fits M pages, every entry is short and nothing is cut off. Each page 
     overrun on page 2: 4 characters over the budget of 22
 
 Sentence ends are a guess. The last period of U.S. is taken for one, so a page may end there, in the middle of a sentence. The cure is to give it a row, such as `U.S.,U.S.,U.S.`, which airs as it was typed. The guess also misses a sentence that ends with such a row, or with a quote or a bracket after its mark.
+
+A page can look empty. An invisible character that stands alone between two spaces, such as a zero-width space or a direction mark, is a word of the joined draft. So it can get a page of its own, which shows only its label.
 
 ## The table
 
@@ -102,11 +115,12 @@ Proved, for every draft, table, budget and number of pages:
 - **Refusing a draft.** No crawl is written if the joined draft is blank or has a control character, and no crawl has one. The character and the position that go into the message are those of the first. Which invisible characters count as blank is only tested.
 - **Word edges.** An ASCII letter or digit always carries a word on, and so does an apostrophe, a backtick or a period between two of those. In ASCII text, every other character and each end of the draft sets a word apart.
 - **Matching.** Each abbreviation that's expanded stands as a whole word, and is the longest entry that does so at that place. None that stands as a whole word is missed, unless it starts inside an earlier one.
-- **The text for air** is the joined draft with each of those abbreviations replaced by its own full or short form, and nothing else changed. So an expansion is never expanded again. Several pages are that text once their labels are taken off and they're joined by single spaces.
+- **The text for air** is the joined draft with each of those abbreviations replaced by its own full or short form, and nothing else changed but the period below. So an expansion is never expanded again. Several pages are that text once their labels are taken off and they're joined by single spaces.
+- **Periods.** A form airs without its last period exactly when the draft's next character is a period that's part of no matched abbreviation. Otherwise it airs whole, and the budget counts it as it airs. Every period that was typed outside an abbreviation airs in its place.
 - **One line.** A crawl is one line, with no label, exactly when some choice of forms fits one, it has no break, or only one page is allowed. It's then the same whatever `--pages` says.
 - **Breaks.** Every break is an allowed one, each label has the right two numbers, and there are no more pages than were allowed.
 - **The budget.** If any choice of forms and breaks fits within the pages allowed, every page fits, label included, and no choice takes fewer pages. Otherwise every entry is short. In a crawl that fits, the fallbacks are the latest ones that make it shorter, and it wouldn't fit on that many pages without the earliest of them.
-- **The report** has a line for each fallback, and for no other expansion. Then it has one for each doubtful expansion, and for no other, with the form that aired. Then it has one for each unexpanded word that the guess takes for shorthand, and one for each page that's too long, which names the page if there are several. Each position and number is right, and no ASCII letter or digit is left out of the words that the guess is asked about.
+- **The report** has a line for each fallback, and for no other expansion. Then it has one for each doubtful expansion, and for no other, with the form that aired as the table has it. Then it has one for each unexpanded word that the guess takes for shorthand, and one for each page that's too long, which names the page if there are several. Each position and number is right, and no ASCII letter or digit is left out of the words that the guess is asked about.
 - **The table.** One that's accepted has no empty cell, no line break or control character in a cell and no repeated abbreviation, and its abbreviations are spaced as a joined draft is.
 - **The command** applies all of that to the table, the draft, the budget and the number of pages that it was given. If it exits with 0, 1 or 4, it has printed each page as one line and nothing else, and it's 1 exactly when a page is too long. It then sends that report to standard error, and stops only if a line is refused. With 0 none was, and with 4 one was. With 2 it has written no crawl, and 3 means exactly that writing the crawl failed. `--help` and a bad command line are apart from all this: they write no crawl, and their exit codes come from Stet's library.
 - **No crash** comes from an index, a slice or an overflow in the program's own code.
@@ -116,7 +130,7 @@ The proofs rely on the claims of Stet's libraries. They don't rule out a crash i
 Only tested:
 
 - **Where a word ends beside a character that isn't ASCII.** Every character in Unicode is tried, at the edge of a word and inside one, and so is every emoji character with its selectors.
-- **Which of the allowed breaks a page ends at:** what counts as a sentence end, that a page prefers one, and how the pages of an overrun are filled. Short drafts are compared, at each budget, with a model that tries every choice of forms and breaks.
+- **Which of the allowed breaks a page ends at:** what counts as a sentence end, including a period that a form shares, that a page prefers one, and how the pages of an overrun are filled. Short drafts are compared, at each budget, with a model that tries every choice of forms and breaks.
 - **The guess at what's shorthand.** It's tried on every two-letter ending of a number and every letter as a vowel, and is compared with a plain model on words in any case.
 - **That good input is accepted and read rightly:** the options, that one page is the default, the draft, the table's rows and cells, and that a table can be searched at all.
 - **That bad input is refused:** that a bad command line exits with 2, the wording of a refusal, and that a cell or a draft with only invisible characters counts as blank.

@@ -39,6 +39,13 @@ expect_exit 1 --table desk.csv --budget 8 draft.txt
 echo 'LEAVE RT 9' | diff - out
 tail -n 1 err | grep -qx 'overrun: 2 characters over the budget of 8'
 
+echo 'TOR WRNG FOR POLK CNTY.' | expect_exit 0 --table desk.csv --budget 30
+echo 'TORNADO WARNING FOR POLK CO.' | diff - out
+diff - err <<'END'
+fallback at character 19: CNTY is written as "CO.", not "COUNTY"
+unrecognized at character 14: POLK
+END
+
 echo 'TOR WRNG. GO TO A BASEMENT IMMED' > tornado.txt
 expect_exit 0 --table desk.csv --budget 34 --pages 3 tornado.txt
 diff - out <<'END'
@@ -60,6 +67,10 @@ head -n 1 out | grep -qxF '(1/2) ALL U.S.'
 { cat desk.csv; echo 'U.S.,U.S.,U.S.'; } > cured.csv
 expect_exit 0 --table cured.csv --budget 28 --pages 2 roads.txt
 head -n 1 out | grep -qxF '(1/2) ALL U.S. ROADS ARE'
+
+# A zero-width space that stands alone can get a page of its own.
+printf 'Shelter \342\200\213 indoors' | expect_exit 0 --table desk.csv --budget 13 --pages 3
+printf '(1/3) Shelter\n(2/3) \342\200\213\n(3/3) indoors\n' | diff - out
 
 expect_exit 2 --table missing.csv --budget 8 draft.txt
 diff /dev/null out
@@ -93,6 +104,12 @@ expect_exit 0 --table desk.csv --budget 900005 --pages 9 million.txt
 
 expect_exit 1 --table desk.csv --budget 900005 --pages 6 million.txt
 [ "$(grep '^overrun' err)" = 'overrun on page 6: 600000 characters over the budget of 900005' ]
+
+# A million sentences, which fit four pages only if each is "CO." and a space.
+awk 'BEGIN { for (i = 0; i < 1000000; i++) print "CNTY." }' > sentences.txt
+expect_exit 0 --table desk.csv --budget 1000005 --pages 4 sentences.txt
+[ "$(awk 'length == 1000005' out | wc -l)" -eq 4 ]
+[ "$(grep -cF '..' out)" -eq 0 ]
 
 # A word that's split by a million soft hyphens is still one word, and they're skipped in one pass.
 awk 'BEGIN { printf "EVAC"; for (i = 0; i < 1000000; i++) printf "\302\255"; print "UEE" }' > soft.txt
