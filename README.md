@@ -109,30 +109,37 @@ This is a guess. In a draft that's all capitals it also lists names and less com
 
 ## What's proved, and what's tested
 
-Proved, for every draft, table, budget and number of pages:
+These are proved for every draft, table, budget and number of pages that the command accepts. That it accepts good input, and reads it rightly, is only tested.
 
-- **Joining.** The joined draft is the words that were typed, in order, with one ordinary space between them and nothing else. None is lost, changed, split or run into the next, though a byte order mark at the start is dropped. So the spacing between them can't change the crawl or the report.
-- **Refusing a draft.** No crawl is written if the joined draft is blank or has a control character, and no crawl has one. The character and the position that go into the message are those of the first. Which invisible characters count as blank is only tested.
-- **Word edges.** An ASCII letter or digit always carries a word on, and so does an apostrophe, a backtick or a period between two of those. In ASCII text, every other character and each end of the draft sets a word apart.
+- **Joining.** The joined draft is the words that were typed, in order, with one ordinary space between them and nothing else. No word is lost, changed, split or run into the next, though a byte order mark at the start is dropped. So the spacing between words can't change the crawl or the report.
+- **Blank drafts and control characters.** No crawl is written if the joined draft is blank or has a control character, and no crawl has one. A refusal for a control character is about the first one, and has its position right.
+- **Word edges.** An ASCII letter or digit is always part of a word. So is a straight apostrophe, a backtick or a period between two of those. In ASCII text, any other character ends a word, and so does either end of the draft.
 - **Matching.** Each abbreviation that's expanded stands as a whole word, and is the longest entry that does so at that place. None that stands as a whole word is missed, unless it starts inside an earlier one.
-- **The text for air** is the joined draft with each of those abbreviations replaced by its own full or short form, and nothing else changed but the period below. So an expansion is never expanded again. Several pages are that text once their labels are taken off and they're joined by single spaces.
-- **Periods.** A form airs without its last period exactly when the draft's next character is a period that's part of no matched abbreviation. Otherwise it airs whole, and the budget counts it as it airs. Every period that was typed outside an abbreviation airs in its place.
-- **One line.** A crawl is one line, with no label, exactly when some choice of forms fits one, it has no break, or only one page is allowed. It's then the same whatever `--pages` says.
-- **Breaks.** Every break is an allowed one, each label has the right two numbers, and there are no more pages than were allowed.
-- **The budget.** If any choice of forms and breaks fits within the pages allowed, every page fits, label included, and no choice takes fewer pages. Otherwise every entry is short. In a crawl that fits, the fallbacks are the latest ones that make it shorter, and it wouldn't fit on that many pages without the earliest of them.
-- **The report** has a line for each fallback, and for no other expansion. Then it has one for each doubtful expansion, and for no other, with the form that aired as the table has it. Then it has one for each unexpanded word that the guess takes for shorthand, and one for each page that's too long, which names the page if there are several. Each position and number is right, and no ASCII letter or digit is left out of the words that the guess is asked about.
-- **The table.** One that's accepted has no empty cell, no line break or control character in a cell and no repeated abbreviation, and its abbreviations are spaced as a joined draft is.
-- **The command** applies all of that to the table, the draft, the budget and the number of pages that it was given. If it exits with 0, 1 or 4, it has printed each page as one line and nothing else, and it's 1 exactly when a page is too long. It then sends that report to standard error, and stops only if a line is refused. With 0 none was, and with 4 one was. With 2 it has written no crawl, and 3 means exactly that writing the crawl failed. `--help` and a bad command line are apart from all this: they write no crawl, and their exit codes come from Stet's library.
+- **The text for air** is the joined draft with each of those abbreviations replaced by its own full or short form. Nothing else changes but the period below, so an expansion is never expanded again. Pages give that same text if you take off their labels and join them with single spaces.
+- **Periods.** A form loses its last period exactly when the draft's next character is a period that's part of no matched abbreviation. Otherwise it airs whole. The budget counts only what airs. Every period that was typed outside an abbreviation airs in its place.
+- **One line.** A crawl is one line, with no label, in just three cases: some choice of forms fits one line, the draft has no place to break, or only one page is allowed. That line is the one you'd get without `--pages`.
+- **Breaks.** A page breaks only where that's allowed, each label has the right two numbers, and there are no more pages than you allowed.
+- **The budget.** If any choice of forms and breaks fits within the pages allowed, every page fits, label included, and no choice takes fewer pages. Otherwise every entry is short.
+- **Fallbacks.** In a crawl that fits, expansions fall back from the last, skipping any that wouldn't get shorter. They stop as soon as the crawl fits on that fewest number of pages.
+- **The report** lists every fallback, then every doubtful expansion, then every unexpanded word that the guess takes for shorthand, then every page that's too long. It lists nothing else. Its positions and numbers are right, and it quotes forms as the table has them. The guess is asked about every unexpanded word that has an ASCII letter or digit, but its answers are only tested.
+- **The table.** No abbreviation or form that's read from it is empty, or has a line break or a control character. No abbreviation is repeated, and each is spaced as a joined draft is. Other columns aren't checked.
+- **Exit codes.** With 0, 1 or 4, standard output has the crawl and nothing else, with one line for each page.
+  - 0 means that every page fits, and the whole report was written.
+  - 1 means that a page is too long. Its report is written too, as far as standard error will take it.
+  - 2 means that no crawl was written.
+  - 3 means that writing the crawl failed, and a failed write always gives 3.
+  - 4 means that every page fits, but a line of the report couldn't be written.
+  - `--help` and a bad command line write no crawl. Their codes come from Stet's library, and aren't covered here.
 - **No crash** comes from an index, a slice or an overflow in the program's own code.
 
 The proofs rely on the claims of Stet's libraries. They don't rule out a crash inside one, or running out of memory, and they don't show that a run ends.
 
 Only tested:
 
-- **Where a word ends beside a character that isn't ASCII.** Every character in Unicode is tried, at the edge of a word and inside one, and so is every emoji character with its selectors.
+- **Where a word ends beside a character that isn't ASCII,** such as an accented letter or the curly apostrophe in COUNTY’S. Every character in Unicode is tried, at the edge of a word and inside one, and so is every emoji character with its selectors.
 - **Which of the allowed breaks a page ends at:** what counts as a sentence end, including a period that a form shares, that a page prefers one, and how the pages of an overrun are filled. Short drafts are compared, at each budget, with a model that tries every choice of forms and breaks.
-- **The guess at what's shorthand.** It's tried on every two-letter ending of a number and every letter as a vowel, and is compared with a plain model on words in any case.
-- **That good input is accepted and read rightly:** the options, that one page is the default, the draft, the table's rows and cells, and that a table can be searched at all.
+- **The guess at what's shorthand.** Nothing proves that the desk is told of an abbreviation that wasn't expanded. The guess is tried on every two-letter ending of a number and every letter as a vowel, and is compared with a plain model on words in any case.
+- **That good input is accepted and read rightly:** that the options mean what they say, that one page is the default, that a good draft or table isn't refused, and that each row of the table becomes an entry with the right two forms.
 - **That bad input is refused:** that a bad command line exits with 2, the wording of a refusal, and that a cell or a draft with only invisible characters counts as blank.
 
 The tests also compare the whole command with a plain model on generated tables and drafts, and run the built program on 50,000 entries and 500,000 abbreviations, and on a million words over several pages.
