@@ -48,3 +48,48 @@ I saw each of these. They follow the rules as written, but could hurt a viewer o
 11. **A blank line above the table's headings is ignored, but a line of commas isn't.** A spreadsheet saves an empty row as `,,`, and that table is refused with `the first row has no column named abbreviation`.
 
 An invisible character that gets a page of its own does so as README.md says, and the last ticket settled that.
+
+## 2027-01-07, second review, of commit b4ffbf1
+
+One new bug, a small one in the report. The bug above is still there. I found none in the text that airs or in the exit codes.
+
+### What I tried
+
+I looked where the first review didn't, and left the budget and the layout of pages to its model.
+
+- The unrecognized words and the aired text of 10,000 random cases, against a separate model, on both the ordinary and the release build. The drafts had up to 300 words, with other scripts, accents, emoji, invisible characters and every mark that counts as an apostrophe or a period. The tables had up to 112 rows, in any column order and quoting. They differed only by the bug above. The model shared the new bug, which I found by hand.
+- A real terminal, with Ctrl-D, Ctrl-C and a hang-up. A signal halfway through a draft, which aired nothing. Slow and non-blocking pipes, a draft that came a byte at a time, and a limit on file size.
+- The ways to spell, order and repeat options, odd file names, the line numbers in a table's errors, and each direction mark in the report.
+- Drafts of 300,000 words against tables of 1 to 1,000 rows: each took under 1 s.
+
+### Bug: ST or RD after a number airs unexpanded and unreported, though it's no ordinal
+
+With `--budget 80` and this table:
+
+    abbreviation,full,short
+    ST,STREET,ST
+    RD,ROAD,RD
+    AVE,AVENUE,AVE
+
+| Draft | The report should be |
+|-|-|
+| `AVOID 42ST` | `unrecognized at character 7: 42ST` |
+| `AVOID 85RD` | `unrecognized at character 7: 85RD` |
+| `TAKE EXIT 9.RD IS CLOSED` | `unrecognized at character 11: 9.RD` |
+
+**Why.** README.md lists a word that's all in capitals, or is an abbreviation run into something else, and NOTES.md says that this is noticed across a period or a digit. The exception is for "numbers, ordinals and times", and these are none of those: the ordinals are 42ND, 85TH and 9TH. `42AVE` and `9.AVE` are both listed.
+
+**What the program did.** Each draft aired as typed, with an empty report and exit code 0.
+
+### For the owner to decide
+
+I saw each of these, and the list goes on from the one above. They follow the rules as written. The rows are those of examples/desk.csv unless others are given, and each has exit code 0 and an empty report unless it says otherwise.
+
+12. **A page can reverse an order.** `RESIDENTS SHOULD NOT EVAC AT THIS TIME`, on 2 pages of 27, airs as `(1/2) RESIDENTS SHOULD NOT` and `(2/2) EVACUATE AT THIS TIME`. A viewer who sees only the second is told to leave.
+13. **So can joining the draft's lines.** The two lines `SHELTER OPEN: NO` and `EVAC RTE 9` air as `SHELTER OPEN: NO EVACUATE ROUTE 9`.
+14. **A one-letter row changes initials and plurals.** With rows for S and E, `RIGHT LANE(S) CLOSED` airs as `RIGHT LANE(SOUTH) CLOSED`, `John S. Doe` as `John SOUTH. Doe`, and `E. coli` as `EAST. coli`.
+15. **A period typed after an abbreviation becomes a sentence end.** `ALL RESIDENTS MUST AVOID RTE. 9 UNTIL NOON`, on 2 pages of 40, airs as `(1/2) ALL RESIDENTS MUST AVOID ROUTE.` and `(2/2) 9 UNTIL NOON`.
+16. **A list of numbers can overrun with pages to spare.** No page may break inside `EXITS 1 TO 9 AND 12 TO 15 ON`. So `CLOSED AT EXITS 1 TO 9 AND 12 TO 15 ON RTE 9`, allowed 9 pages of 30, takes 3 and is 4 over on the second. That's reported, with exit code 1.
+17. **Two tables don't combine safely.** If `--table` is given twice, only the last is read. If two files are joined and the second's headings are `abbreviation,short,full`, those are taken for a row and its forms are swapped. So `TSU,WAVE,TSUNAMI` airs `TSU WRNG` as `WAVE WARNING`, with room to spare.
+18. **A table with no rows is accepted.** `Evac Rte 9` then airs as typed.
+19. **A right-to-left override airs.** A pasted U+202E before the 19 of `EVAC RTE 19` goes out as typed, and a display that obeys it would show route 91.
