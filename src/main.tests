@@ -404,6 +404,41 @@ test "each page that's too long is reported, but a crawl of one line names no pa
   })
 }
 
+test "a page doesn't part NOT from the order that it reverses" with scenarios {
+  with_tool(() => {
+    typed = "RESIDENTS SHOULD NOT EVAC AT THIS TIME\n"
+    expect expand_over(2, typed, 31)
+      == CommandResult { stdout: "(1/2) RESIDENTS SHOULD\n(2/2) NOT EVACUATE AT THIS TIME\n" }
+    expect expand_over(2, typed, 27) == CommandResult {
+      exit_code: 1,
+      stdout: "(1/2) RESIDENTS SHOULD\n(2/2) NOT LEAVE AT THIS TIME\n",
+      stderr: """
+        fallback at character 22: EVAC is written as "LEAVE", not "EVACUATE"
+        overrun on page 2: 1 character over the budget of 27
+
+        """,
+    }
+  })
+}
+
+test "a page may end with KNOT or a sentence's NO, but not with don’t or never" with scenarios {
+  with_tool(() => {
+    typed = "Boaters, don’t go out. Expect 40 KNOT gusts. Say NO. You can never tell.\n"
+    expect expand_over(9, typed, 22) == CommandResult {
+      stdout: """
+        (1/6) Boaters,
+        (2/6) don’t go out.
+        (3/6) Expect 40 KNOT
+        (4/6) gusts. Say NO.
+        (5/6) You can
+        (6/6) never tell.
+
+        """,
+      stderr: "unrecognized at character 34: KNOT\n",
+    }
+  })
+}
+
 test "the number of pages is from 1 to 9" with scenarios {
   with_tool(() => {
     pages = each("10", "0", "-1", "2.5", "x")
