@@ -5,6 +5,7 @@ import unicode
 import ./compound { is_letter }
 import ./crawl
 import ./search { Hit, is_in_a_hit }
+import ./words
 
 // The text between one break and the next, which always stays on one page. `start` and `end` are
 // byte offsets in the draft, and `first_hit` is the number of hits that come before it.
@@ -12,7 +13,10 @@ pub data Piece { start: Size, end: Size, first_hit: Size, ends_sentence: Bool }
 
 // Whether a page may break at the byte `at`.
 pub spec fn is_break(draft: [u8], hits: [Hit], at: Int) -> Bool {
-  draft.get(at) is some(' ') and not is_in_a_hit(hits, at) and not is_beside_a_number(draft, at)
+  draft.get(at) is some(' ')
+    and not is_in_a_hit(hits, at)
+    and not is_beside_a_number(draft, at)
+    and not is_after_a_negative(draft, at)
 }
 
 spec fn is_beside_a_number(draft: [u8], at: Int) -> Bool {
@@ -22,6 +26,24 @@ spec fn is_beside_a_number(draft: [u8], at: Int) -> Bool {
   right = utf8_chars(draft[at + 1..]).first()
   (left is some(0x30..=0x39) and is_letter(right))
     or (is_letter(left) and right is some(0x30..=0x39))
+}
+
+spec fn is_after_a_negative(draft: [u8], at: Int) -> Bool {
+  require 0 <= at < draft.size
+
+  // Every real draft is text of such a size, but a proof's needn't be.
+  draft.size <= Size.max_items() and draft.utf8() is some(text) and any start in 0..at {
+    is_negative(draft[start..at]) and words.is_clear_before(text, start)
+  }
+}
+
+spec fn is_negative(word: [u8]) -> Bool {
+  word.equals_no_case_ascii("no")
+    or word.equals_no_case_ascii("not")
+    or word.equals_no_case_ascii("never")
+    or word.equals_no_case_ascii("cannot")
+    or word.equals_no_case_ascii("don't")
+    or word.equals_no_case_ascii("don’t")
 }
 
 // Where piece number `index` begins. With `pieces.size`, that's one byte beyond the draft's end.
@@ -100,4 +122,12 @@ fn piece_between(draft: Str, hits: [Hit], start: Size, end: Size) -> Piece {
   ends_sentence =
     draft.get(end - 1) is some('.' | '!' | '?') and not search.is_matched(draft, hits, end - 1)
   Piece { start, end, first_hit: hits.partition_point(hit => hit.start < start), ends_sentence }
+}
+
+// Whatever the table has, a negative that's typed first, or after a space, a bracket or a quote, is
+// never parted from the order that it reverses.
+pub proof fn negative_keeps_its_order(draft: Str, hits: [Hit], start: Int, end: Int) {
+  require 0 <= start <= end <= draft.size, is_negative(draft.bytes[start..end])
+  require draft.get(start - 1) is none | some(' ' | '(' | '"')
+  claim not is_break(draft, hits, end)
 }

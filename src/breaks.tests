@@ -8,6 +8,8 @@ const desk_table = """
   CNTY,COUNTY,CO.
   #,NUMBER,NO
   I95,THE TURNPIKE,THE PIKE
+  PLS DO NOT,PLEASE REFUSE TO,REFUSE TO
+  DNT,DO NOT,DON'T
   """
 
 fn pieces_of(draft: Str) -> List<Piece> {
@@ -45,6 +47,34 @@ test "a letter of any script holds on to a digit" {
 test "digits and letters are those of the draft, and not of the forms" {
   expect barred("# 9") == "#|9"
   expect barred("I95 NORTH") == "I95 NORTH"
+}
+
+const negative_words: List<Str> = ["NO", "NOT", "NEVER", "CANNOT", "DON'T", "DON’T"]
+
+test "a negative stays with what follows it, in any mix of capitals" {
+  var typed = ""
+  for char in each(negative_words).chars { typed.push_char(each(char, char.lower_ascii())) }
+  for front in ["", "(", "'", "YES/", "WAIT...", "—", "é\u{200b}"] {
+    expect barred("{front}{typed} GO OUT") == "{front}{typed} GO|OUT"
+    expect barred("WE {front}{typed} {typed} - GO") == "WE|{front}{typed} {typed} -|GO"
+  }
+}
+
+test "a negative holds nothing if it's part of a word, or isn't right before the space" {
+  word = each(negative_words)
+  for front in ["K", "é", "9", "A.", "L’", "K\u{ad}"] {
+    expect barred("{front}{word} GO") == "{front}{word}|GO"
+  }
+
+  for back in [".", ",", ")", "S", "é", "'S", "\u{200e}"] {
+    expect barred("{word}{back} GO") == "{word}{back}|GO"
+  }
+}
+
+test "negatives are those of the draft, matched or not, and only those five" {
+  expect barred("PLS DO NOT GO OUT") == "PLS DO NOT GO|OUT"
+  expect barred("DNT GO") == "DNT|GO"
+  expect barred("CAN'T WON'T DONT DON`T NONE NOR GO") == "CAN'T|WON'T|DONT|DON`T|NONE|NOR|GO"
 }
 
 test "a sentence ends with a mark that's part of no abbreviation" {

@@ -87,6 +87,9 @@ pub table Token | text: Str {
   nine          | "9"
   dash          | "—"
   plain         | "Shelter"
+  negative      | "Not"
+  contraction   | "(DON’T"
+  knot          | "KNOT"
 }
 
 pub data Row { abbreviation: Text, full: Text, short: Text }
@@ -192,11 +195,19 @@ fn Draft.breaks_from(self, from: Int) -> List<Int> {
   var breaks = List<Int>()
   for at in from..@chars.size {
     if @chars[at] != ' ' or is_matched(@found, at) { continue }
+    if @word_before(at) is "NO" | "NOT" | "NEVER" | "CANNOT" | "DON'T" | "DON’T" { continue }
     sides = [@chars[at - 1], @chars[at + 1]]
     if not (sides.any(is_letter) and sides.any(char => char is '0'..='9')) { breaks.push(at) }
   }
 
   breaks
+}
+
+// The word that ends at `end`, in capitals. It's empty if none does.
+fn Draft.word_before(self, end: Int) -> Text {
+  var start = end
+  while is_in_word(@chars, start - 1) { start -= 1 }
+  text_of(@chars[start..end]).upper_ascii()
 }
 
 fn Draft.is_sentence_end(self, at: Int) -> Bool {
