@@ -17,7 +17,7 @@
 9. The amount or kind of white space between a draft's words never changes its crawl or its report.
 10. Every doubtful expansion is reported, and no other is called doubtful.
 11. No crawl is written for a draft that's blank or has a control character other than white space.
-12. A page breaks only at a space of the joined draft, and never inside a matched abbreviation or its expansion, or between a digit and a letter.
+12. A page breaks only at a space of the joined draft, and never inside a matched abbreviation or its expansion, between a digit and a letter, or directly after the whole word NO, NOT, NEVER, CANNOT or DON'T.
 13. Without `--pages`, with `--pages 1`, or if the crawl fits one line or has no break, it's one line with no label, and its report names no page.
 14. A form's last period never airs directly before a period of the draft's own, which is one that's part of no matched abbreviation. No other character of a form is dropped.
 15. Every period that the operator typed outside an abbreviation airs.
@@ -47,6 +47,7 @@
 - Only an ASCII word is listed for having no vowel.
 - A table is refused if it repeats an abbreviation or one of its three columns, if a row has more or fewer cells than the first, or if one of a row's three cells is blank or has a line break, a tab or another control character. U+2028 and U+2029 are line breaks too. Cells are trimmed, column names may be in any case and order, and other columns and empty rows are ignored.
 - A cell or a draft that has only white space and invisible characters is blank. Format characters around an abbreviation, such as a byte order mark or a direction mark, are trimmed too.
-- Only the two characters right beside a space decide whether it's a break or a sentence end. A separate accent or an invisible character is neither a letter nor a digit, so a page may break in CAFÉ 9 if the É is an E with a separate accent.
+- Only the two characters right beside a space decide whether it holds a number or ends a sentence. A separate accent or an invisible character is neither a letter nor a digit, so a page may break in CAFÉ 9 if the É is an E with a separate accent.
+- A negative is found as an abbreviation is, but in any case. So it's a whole word in YES/NO and WAIT...NOT, but not in home.NOT, and an invisible character inside it, or between it and the space, hides it.
 - A page takes at least as far as its first break even if the budget has no room for its label.
 - A form whose period has an invisible character after it, such as a direction mark, doesn't end in a period, and so keeps it.

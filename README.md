@@ -56,7 +56,7 @@ Just that one period goes, and only the ordinary one, U+002E, counts. With the r
     (1/2) TORNADO WARNING.
     (2/2) GO TO A BASEMENT IMMEDIATELY
 
-A page may break at a space of the joined draft, which is then dropped. It doesn't break inside a matched abbreviation or its expansion, nor at a space with a digit (0 to 9) on one side and a letter, in any script, on the other. So RTE 9 and 9:45 PM stay together. A break is a sentence end if it follows a `.`, `!` or `?` that's part of no matched abbreviation. All of this goes by the joined draft, and not by the forms that air.
+A page may break at a space of the joined draft, which is then dropped. It doesn't break inside a matched abbreviation or its expansion, nor at a space with a digit (0 to 9) on one side and a letter, in any script, on the other. So RTE 9 and 9:45 PM stay together. Nor does it break at the space directly after the whole word NO, NOT, NEVER, CANNOT or DON'T, in any mix of capitals and small letters, with a straight or curly (U+2019) apostrophe, even if that word is part of a matched abbreviation. It may break after KNOT, or after "NO." with its period. A break is a sentence end if it follows a `.`, `!` or `?` that's part of no matched abbreviation. All of this goes by the joined draft, and not by the forms that air.
 
 The layout is settled in this order:
 
@@ -72,6 +72,8 @@ If nothing fits M pages, every entry is short and nothing is cut off. Each page 
     (2/2) GO TO A BASEMENT NOW
     fallback at character 28: IMMED is written as "NOW", not "IMMEDIATELY"
     overrun on page 2: 4 characters over the budget of 22
+
+A page can still reverse an order. Other negatives, such as CAN'T, aren't known, and nor are those that only an expansion brings. NOT is kept only with the word after it, so a page may end with DO NOT YET, and the next begin with EVACUATE.
 
 Sentence ends are a guess. The last period of U.S. is taken for one, so a page may end there, in the middle of a sentence. The cure is to give it a row, such as `U.S.,U.S.,U.S.`, which airs as it was typed. The guess also misses a sentence that ends with such a row, or with a quote or a bracket after its mark.
 

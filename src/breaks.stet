@@ -98,7 +98,10 @@ fn may_break(draft: Str, hits: [Hit], at: Size) -> Bool {
   proved require search.are_in_order(draft, hits), at < draft.size
   claim result == is_break(draft, hits, at)
 
-  draft[at] == ' ' and not search.is_matched(draft, hits, at) and not holds_a_number(draft, at)
+  draft[at] == ' '
+    and not search.is_matched(draft, hits, at)
+    and not holds_a_number(draft, at)
+    and not follows_a_negative(draft, at)
 }
 
 // Whether the space at `at` has a digit on one side and a letter on the other, as in RTE 9.
@@ -112,6 +115,21 @@ fn holds_a_number(draft: Str, at: Size) -> Bool {
   right = after.next_char() else return false
   (left is '0'..='9' and unicode.is_letter(right))
     or (right is '0'..='9' and unicode.is_letter(left))
+}
+
+const negatives: [Str; 6] = ["NO", "NOT", "NEVER", "CANNOT", "DON'T", "DON’T"]
+
+// Whether the space at `at` comes right after a word that reverses the next, as in NOT EVAC.
+fn follows_a_negative(draft: Str, at: Size) -> Bool {
+  proved require at < draft.size
+  claim result == is_after_a_negative(draft, at)
+
+  negatives.any(negative => {
+    start = at - negative.size
+    start >= 0
+      and draft.bytes[start..at].equals_no_case_ascii(negative)
+      and words.is_clear_before(draft, start)
+  })
 }
 
 fn piece_between(draft: Str, hits: [Hit], start: Size, end: Size) -> Piece {
