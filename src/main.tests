@@ -439,6 +439,15 @@ test "a page may end with KNOT or a sentence's NO, but not with don’t or never
   })
 }
 
+test "a page doesn't split a fraction or a phone number" with scenarios {
+  with_tool(() => {
+    expect expand_over(2, "HAIL UP TO 1 1/2 INCHES\n", 21)
+      == CommandResult { stdout: "(1/2) HAIL UP\n(2/2) TO 1 1/2 INCHES\n" }
+    expect expand_over(2, "FOR HELP, CALL 515 555 1234\n", 26)
+      == CommandResult { stdout: "(1/2) FOR HELP,\n(2/2) CALL 515 555 1234\n" }
+  })
+}
+
 test "the number of pages is from 1 to 9" with scenarios {
   with_tool(() => {
     pages = each("10", "0", "-1", "2.5", "x")
