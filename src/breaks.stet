@@ -24,7 +24,7 @@ spec fn is_beside_a_number(draft: [u8], at: Int) -> Bool {
 
   left = utf8_chars(draft[..at]).last()
   right = utf8_chars(draft[at + 1..]).first()
-  (left is some(0x30..=0x39) and is_letter(right))
+  (left is some(0x30..=0x39) and (is_letter(right) or right is some(0x30..=0x39)))
     or (is_letter(left) and right is some(0x30..=0x39))
 }
 
@@ -148,4 +148,10 @@ pub proof fn negative_keeps_its_order(draft: Str, hits: [Hit], start: Int, end: 
   require 0 <= start <= end <= draft.size, is_negative(draft.bytes[start..end])
   require draft.get(start - 1) is none | some(' ' | '(' | '"')
   claim not is_break(draft, hits, end)
+}
+
+// Nor is a number that's typed in groups, such as 1 1/2 or 555 1234, ever cut in two.
+pub proof fn digits_stay_together(draft: Str, hits: [Hit], at: Int) {
+  require draft.get(at - 1) is some('0'..='9'), draft.get(at + 1) is some('0'..='9')
+  claim not is_break(draft, hits, at)
 }

@@ -37,7 +37,14 @@ test "a page may break at a space, but not inside an abbreviation" {
 test "a digit stays with a letter on either side of it" {
   expect barred("TAKE RTE 9 UNTIL 9:45 PM TODAY") == "TAKE|RTE 9 UNTIL 9:45 PM|TODAY"
   expect barred("ж 9 避 𐐨 0") == "ж 9 避|𐐨 0"
-  expect barred("9 9 - 9, A ٣ E\u{301} 9") == "9|9|-|9,|A|٣|E\u{301}|9"
+  expect barred("9 9 - 9, A ٣ E\u{301} 9") == "9 9|-|9,|A|٣|E\u{301}|9"
+}
+
+test "a digit stays with a digit, but only if both are 0 to 9 and right beside the space" {
+  (left, right) = (each(0..=9), each(0..=9))
+  expect barred("({left} {right})") == "({left} {right})"
+  expect barred("{left}, {right} ({left}) {right} ٣ {left}")
+    == "{left},|{right}|({left})|{right}|٣|{left}"
 }
 
 test "a letter of any script holds on to a digit" {
@@ -47,6 +54,7 @@ test "a letter of any script holds on to a digit" {
 test "digits and letters are those of the draft, and not of the forms" {
   expect barred("# 9") == "#|9"
   expect barred("I95 NORTH") == "I95 NORTH"
+  expect barred("I95 2") == "I95 2"
 }
 
 const negative_words: List<Str> = ["NO", "NOT", "NEVER", "CANNOT", "DON'T", "DON’T"]

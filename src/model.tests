@@ -85,6 +85,7 @@ pub table Token | text: Str {
   stop          | "GO."
   question      | "é?"
   nine          | "9"
+  fraction      | "1/2"
   dash          | "—"
   plain         | "Shelter"
   negative      | "Not"
@@ -197,7 +198,8 @@ fn Draft.breaks_from(self, from: Int) -> List<Int> {
     if @chars[at] != ' ' or is_matched(@found, at) { continue }
     if @word_before(at) is "NO" | "NOT" | "NEVER" | "CANNOT" | "DON'T" | "DON’T" { continue }
     sides = [@chars[at - 1], @chars[at + 1]]
-    if not (sides.any(is_letter) and sides.any(char => char is '0'..='9')) { breaks.push(at) }
+    digits = sides.count(char => char is '0'..='9')
+    if not (digits == 2 or (digits == 1 and sides.any(is_letter))) { breaks.push(at) }
   }
 
   breaks
