@@ -17,7 +17,7 @@
 9. The amount or kind of white space between a draft's words never changes its crawl or its report.
 10. Every doubtful expansion is reported, and no other is called doubtful.
 11. No crawl is written for a draft that's blank or has a control character other than white space.
-12. A page breaks only at a space of the joined draft, and never inside a matched abbreviation or its expansion, between a digit and a letter, or directly after the whole word NO, NOT, NEVER, CANNOT or DON'T.
+12. A page breaks only at a space of the joined draft, and never inside a matched abbreviation or its expansion, between a digit and a letter or another digit, or directly after the whole word NO, NOT, NEVER, CANNOT or DON'T.
 13. Without `--pages`, with `--pages 1`, or if the crawl fits one line or has no break, it's one line with no label, and its report names no page.
 14. A form's last period never airs directly before a period of the draft's own, which is one that's part of no matched abbreviation. No other character of a form is dropped.
 15. Every period that the operator typed outside an abbreviation airs.

@@ -56,7 +56,7 @@ Just that one period goes, and only the ordinary one, U+002E, counts. With the r
     (1/2) TORNADO WARNING.
     (2/2) GO TO A BASEMENT IMMEDIATELY
 
-A page may break at a space of the joined draft, which is then dropped. It doesn't break inside a matched abbreviation or its expansion, nor at a space with a digit (0 to 9) on one side and a letter, in any script, on the other. So RTE 9 and 9:45 PM stay together. Nor does it break at the space directly after the whole word NO, NOT, NEVER, CANNOT or DON'T, in any mix of capitals and small letters, with a straight or curly (U+2019) apostrophe, even if that word is part of a matched abbreviation. It may break after KNOT, or after "NO." with its period. A break is a sentence end if it follows a `.`, `!` or `?` that's part of no matched abbreviation. All of this goes by the joined draft, and not by the forms that air.
+A page may break at a space of the joined draft, which is then dropped. It doesn't break inside a matched abbreviation or its expansion, nor at a space with a digit (0 to 9) on one side and, on the other, another such digit or a letter in any script. So RTE 9, 9:45 PM, 1 1/2 and 555 1234 stay together. Nor does it break at the space directly after the whole word NO, NOT, NEVER, CANNOT or DON'T, in any mix of capitals and small letters, with a straight or curly (U+2019) apostrophe, even if that word is part of a matched abbreviation. It may break after KNOT, or after "NO." with its period. A break is a sentence end if it follows a `.`, `!` or `?` that's part of no matched abbreviation. All of this goes by the joined draft, and not by the forms that air.
 
 The layout is settled in this order:
 

@@ -104,7 +104,8 @@ fn may_break(draft: Str, hits: [Hit], at: Size) -> Bool {
     and not follows_a_negative(draft, at)
 }
 
-// Whether the space at `at` has a digit on one side and a letter on the other, as in RTE 9.
+// Whether the space at `at` has a digit on one side and a letter or a digit on the other, as in
+// RTE 9 and 1 1/2.
 fn holds_a_number(draft: Str, at: Size) -> Bool {
   proved require draft.get(at) is some(' ')
   claim result == is_beside_a_number(draft, at)
@@ -113,7 +114,7 @@ fn holds_a_number(draft: Str, at: Size) -> Bool {
   left = before.next_back() else return false
   proof utf8_chars_cut(draft.bytes[..at], before.size)
   right = after.next_char() else return false
-  (left is '0'..='9' and unicode.is_letter(right))
+  (left is '0'..='9' and (right is '0'..='9' or unicode.is_letter(right)))
     or (right is '0'..='9' and unicode.is_letter(left))
 }
 
@@ -154,4 +155,6 @@ pub proof fn negative_keeps_its_order(draft: Str, hits: [Hit], start: Int, end: 
 pub proof fn digits_stay_together(draft: Str, hits: [Hit], at: Int) {
   require draft.get(at - 1) is some('0'..='9'), draft.get(at + 1) is some('0'..='9')
   claim not is_break(draft, hits, at)
+
+  if draft[at] == ' ' { utf8_chars_cut(draft.bytes[..at], at - 1) }
 }
