@@ -149,6 +149,24 @@ test "a number from an abbreviation isn't shorthand when it's run into a word" w
   })
 }
 
+test "an abbreviation with a mark or a digit of its own is listed when it's run into a word"
+    with scenarios {
+  with_tool(() => {
+    rows = ["GOV'T,GOVERNMENT,GOVERNMENT", "N.E.,NORTHEAST,NE", "I95,INTERSTATE 95,I-95"]
+    typed = "Stay home.GOV'T and local GOV'Ts say go home.N.E. roads and Exit4I95 are closed\n"
+    expect expand_with(rows, typed, 80) == CommandResult {
+      stdout: typed,
+      stderr: """
+        unrecognized at character 6: home.GOV'T
+        unrecognized at character 27: GOV'Ts
+        unrecognized at character 41: home.N.E
+        unrecognized at character 61: Exit4I95
+
+        """,
+    }
+  })
+}
+
 const road_rows: List<Str> = [
   "N,NORTH,N", "NB,NORTHBOUND,NORTH", "SB,SOUTHBOUND,SOUTH", "RTE,ROUTE,RT", "EVAC,EVACUATE,LEAVE",
 ]
