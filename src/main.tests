@@ -624,6 +624,15 @@ test "matches a plain model on every word that can be drawn" with scenarios {
   compare_with_model(rows[..each(0..=2)], terms.join(" "), 0)
 }
 
+// Each word has a small vowel, so it's listed only if the abbreviation is noticed in it.
+test "matches a plain model on an abbreviation with every short run on each side" with scenarios {
+  abbreviation = each("E", "ES", "E'E", "E.E.", "E9", "9E", "9.E’E9", "E9 E.S")
+  glyphs = ["o", "s", "'", ".", "9"]
+  runs = [copy ""] + glyphs.flat_map(first => [copy first] + glyphs.map(second => first + second))
+  typed = runs.flat_map(front => runs.map(back => "{front}{abbreviation.lower_ascii()}{back}"))
+  compare_with_model([Row { abbreviation, full: "-", short: "-" }], typed.join(" "), 0)
+}
+
 // Drawn drafts seldom have a compound on both sides of an entry, so this tries each kind of side.
 test "matches a plain model on every short compound" with scenarios {
   sides = ["", "a", "É", "9", "N", "SB", "ST É", "N/A", " a", "-a"]

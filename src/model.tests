@@ -331,15 +331,14 @@ fn is_plain(spelling: Str, rows: [Row]) -> Bool {
   common_words.words().has(spelling) or rows.any(row => has_word(row.full, spelling))
 }
 
-// Whether a stretch of the word, between its ends, its marks or its digits, is from an
+// Whether any stretch of the word that has an end, a mark or a digit on each side is from an
 // abbreviation.
 fn has_abbreviated_part(chars: [Char], rows: [Row]) -> Bool {
   for start in 0..chars.size {
     for end in start + 1..=chars.size {
       part = chars[start..end]
       edges = chars[..start].last_items(1) + chars[end..].first_items(1)
-      is_between_marks = edges.all(is_mark) and not part.any(is_mark)
-      if not (is_between_marks or (part.all(is_letter) and not edges.any(is_letter))) { continue }
+      if not edges.all(char => char is '\'' | '.' | '0'..='9') { continue }
 
       for spelling in [text_of(part), copy text_of(part).trim_suffix("S")] {
         is_abbreviated = rows.any(row => has_word(row.abbreviation, spelling))
@@ -352,8 +351,6 @@ fn has_abbreviated_part(chars: [Char], rows: [Row]) -> Bool {
 
   false
 }
-
-fn is_mark(char: Char) -> Bool { char is '\'' | '.' }
 
 fn is_number(chars: [Char]) -> Bool {
   first_letter = chars.find_where(is_letter) else return true

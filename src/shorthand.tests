@@ -47,11 +47,11 @@ test "an abbreviation that's run into small letters is listed" {
 }
 
 test "the table's shorthand never airs as typed without the desk being told" {
-  abbreviation = each("EVAC", "Rte", "ÁVE", "I80")
+  abbreviation = each("EVAC", "Rte", "ÁVE", "I80", "4WD", "GOV'T", "O’Fal", "N.E", "U.S.1A")
   entries = [Entry { abbreviation, full: "-", short: "-" }]
   typed = each(abbreviation, unicode.lower(abbreviation), unicode.upper(abbreviation))
-  front = each("", "now.", "l’", "a-", "9.")
-  back = each("", "s", "'s", "'d", ".now", ".9", "s.Go", "/a")
+  front = each("", "now.", "l’", "a-", "9.", "exit4", "a٣")
+  back = each("", "s", "'s", "'d", ".now", ".9", "s.Go", "/a", "9a", "s9", "\u{ff0e}a")
   draft = "Go {front}{typed}{back} now"
 
   hits = search.find_hits(draft, entries)
