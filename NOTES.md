@@ -42,7 +42,7 @@
 - An entry whose two forms are the same text in the table is never listed as a fallback. One whose forms differ only by a dropped period is listed in an overrun, though the two air alike.
 - An expansion airs as it was typed if its form, as the table has it, is the same text as its abbreviation in the joined draft. So an N that falls back to N isn't doubtful.
 - A plain word is still plain with 'S after it, or with S if it has at least three letters and that doesn't make it a word of an abbreviation.
-- An abbreviation that's run into something else is noticed across an apostrophe, a period or a digit, and before a plural S. Other endings hide it, as in EVACing.
+- A word of an abbreviation isn't looked for inside other words if it's a number or a plain word, so a row for OR doesn't get Ames.or9 listed. Nor is it looked for in a word's last 'S, so a row for S doesn't get Boone's listed.
 - Invisible characters are ignored in guessing at shorthand, but not in matching. So EVAC with a soft hyphen inside it is listed, and isn't expanded.
 - Only an ASCII word is listed for having no vowel.
 - A table is refused if it repeats an abbreviation or one of its three columns, if a row has more or fewer cells than the first, or if one of a row's three cells is blank or has a line break, a tab or another control character. U+2028 and U+2029 are line breaks too. Cells are trimmed, column names may be in any case and order, and other columns and empty rows are ignored.

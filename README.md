@@ -101,7 +101,7 @@ This is a guess. It lists some expansions that are right, as in NB-ONLY. It miss
 
 ## Unrecognized shorthand
 
-A word that wasn't expanded is listed if it's all in capitals, has none of the vowels A, E, I, O and U, or is a word of an abbreviation that's in the wrong case or run into something else, as in Rte9, RTEs and now.EVAC. It airs as it was typed. These are never listed:
+A word that wasn't expanded is listed if it's all in capitals, has none of the vowels A, E, I, O and U, or is a word of an abbreviation that's in the wrong case or run into something else, as in Rte9, RTEs and now.EVAC. It airs as it was typed. A word of an abbreviation is noticed inside another if each side of it has that word's edge, an apostrophe, a period or a digit, with a plural S allowed after it. That holds whatever marks or digits it has of its own, as in home.GOV'T and Exit4I95. Other endings hide it, as in EVACing. These are never listed:
 
 - numbers, ordinals and times, such as 9, 5TH and 9PM
 - the common words in [src/plain_words.txt](src/plain_words.txt)

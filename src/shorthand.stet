@@ -1,6 +1,7 @@
 // Picks out the words that look like shorthand and weren't expanded. A crawl may be all in
 // capitals, so this leans toward listing a word unless it's known to be plain.
 import unicode
+import extra/multi_search { Searcher }
 import ./glossary { Entry }
 import ./search { Hit, is_in_a_hit }
 import ./words { Word }
@@ -12,17 +13,21 @@ const common_words: Str = embed "plain_words.txt"
 const number_endings: List<Text> = ["ST", "ND", "RD", "TH", "AM", "PM", "A.M", "P.M"]
 
 // Both sets are in capitals. `plain` has the common words and the words of the full forms, and
-// `abbreviated` has the words of the abbreviations.
-type Vocabulary { plain: Set<Text>, abbreviated: Set<Text> }
+// `abbreviated` has the words of the abbreviations. `searcher` finds those of them that are neither
+// plain nor numbers.
+type Vocabulary { plain: Set<Text>, abbreviated: Set<Text>, searcher: Searcher }
 
 fn Vocabulary.new(entries: [Entry]) -> Vocabulary {
-  var vocabulary = Vocabulary { plain: Set.of(in_capitals(common_words)), abbreviated: Set() }
+  var plain = Set.of(in_capitals(common_words)), abbreviated = Set<Text>()
   for entry in entries {
-    vocabulary.plain.extend(in_capitals(entry.full))
-    vocabulary.abbreviated.extend(in_capitals(entry.abbreviation))
+    plain.extend(in_capitals(entry.full))
+    abbreviated.extend(in_capitals(entry.abbreviation))
   }
 
-  vocabulary
+  sought = abbreviated.keys().filter(key => not plain.has(key) and not is_number(key))
+  searcher = multi_search.compile(sought.map(key => key.bytes), :overlapping, ignore_case: false)
+    else panic("the abbreviations fit in a search, so their words do too")
+  Vocabulary { plain, abbreviated, searcher }
 }
 
 fn in_capitals(text: Str) -> List<Text> { words.split(text).map(word => capitalized(word.text)) }
@@ -52,16 +57,29 @@ fn Vocabulary.is_shorthand(self, word: Str) -> Bool {
   is_all_capitals(word) or has_no_vowel(key) or @hides_abbreviation(key)
 }
 
-// Whether an abbreviation is run into something else, as in now.EVAC, Rte9 and RTEs. The first
-// split is for an abbreviation that has digits of its own.
+// Whether an abbreviation is run into something else, as in now.EVAC, Rte9 and RTEs. The word is
+// searched whole, since an abbreviation may have marks and digits of its own.
 fn Vocabulary.hides_abbreviation(self, key: Str) -> Bool {
-  parts = unicode.split_where(key, words.is_joiner)
-    + unicode.split_where(key, char => words.is_joiner(char) or unicode.is_digit(char))
-  parts.any(part => @is_only_abbreviated(part) or @is_only_abbreviated(part.trim_suffix("S")))
+  var is_found = false
+  @searcher.each_end(key, (end, index) => {
+    is_found = is_found or is_set_apart(key, end - @searcher.needle_size(index), end)
+  })
+
+  is_found
 }
 
-fn Vocabulary.is_only_abbreviated(self, key: Str) -> Bool {
-  @abbreviated.has(key) and not @plain.has(key) and not is_number(key)
+// Whether `key[start..end]` has an edge on each side, with a plural S allowed after it.
+fn is_set_apart(key: Str, start: Int, end: Int) -> Bool {
+  var before = key.slice(0, start) else panic("a match starts at a character")
+  var after = key.slice(end, key.size) else panic("a match ends at a character")
+  after = after.trim_prefix("S")
+  is_edge(before.next_back()) and is_edge(after.next_char())
+}
+
+// An apostrophe, a period or a digit, or none where the word ends.
+fn is_edge(beside: Char?) -> Bool {
+  char = beside else return true
+  words.is_joiner(char) or unicode.is_digit(char)
 }
 
 fn letter_count(word: Str) -> Int { word.char_list().count(unicode.is_letter) }

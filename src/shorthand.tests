@@ -63,6 +63,13 @@ test "an abbreviation that touches a number is listed" {
   expect listed("Go {word} now") == word
 }
 
+test "an abbreviation is noticed even where it overlaps one that isn't set apart" {
+  vocabulary =
+    Vocabulary(["E9E", "E9E9EO"].map(abbreviation => Entry { abbreviation, full: "-", short: "-" }))
+  expect vocabulary.is_shorthand(each("oe9e9e", "oe9e9e9oo", "e9e9eoo"))
+  expect not vocabulary.is_shorthand("oe9e9eo")
+}
+
 test "no number, ordinal or time in an abbreviation gets another word listed" {
   number = each("9", "101", "٣", "5TH", "9PM")
   vocabulary = Vocabulary([Entry { abbreviation: "RTE {number}", full: "-", short: "-" }])

@@ -116,6 +116,17 @@ awk 'BEGIN { printf "EVAC"; for (i = 0; i < 1000000; i++) printf "\302\255"; pri
 expect_exit 0 --table desk.csv --budget 1000007 soft.txt
 cmp soft.txt out
 
+# A word of a million characters is searched in one pass too, even for an abbreviation of 100,000
+# that could start after any of its digits.
+awk 'BEGIN {
+  print "abbreviation,full,short"
+  for (i = 0; i < 50000; i++) printf "E1"
+  print "Z,X,X"
+}' > long.csv
+awk 'BEGIN { for (i = 0; i < 500000; i++) printf "e1"; print "z" }' > long.txt
+expect_exit 0 --table long.csv --budget 1000001 long.txt
+{ printf 'unrecognized at character 1: '; cat long.txt; } | cmp - err
+
 # Runs the program with a standard error that can't be written, and checks its code and its crawl.
 expect_without_report() {
   code=0
