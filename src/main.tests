@@ -167,6 +167,22 @@ test "an abbreviation with a mark or a digit of its own is listed when it's run 
   })
 }
 
+test "ST or RD after a number is listed if it isn't that number's ordinal" with scenarios {
+  with_tool(() => {
+    typed = "AVOID 42ST, 21ST, 112TH, 85RD, 103RD, 11ST, 9PM AND 9.RD\n"
+    expect expand_with(["ST,STREET,ST", "RD,ROAD,RD"], typed, 80) == CommandResult {
+      stdout: typed,
+      stderr: """
+        unrecognized at character 7: 42ST
+        unrecognized at character 26: 85RD
+        unrecognized at character 39: 11ST
+        unrecognized at character 53: 9.RD
+
+        """,
+    }
+  })
+}
+
 const road_rows: List<Str> = [
   "N,NORTH,N", "NB,NORTHBOUND,NORTH", "SB,SOUTHBOUND,SOUTH", "RTE,ROUTE,RT", "EVAC,EVACUATE,LEAVE",
 ]
