@@ -50,7 +50,9 @@ pub table Ending | text: Str {
   plural         | "S"
   possessive     | "'S"
   curly          | "’S"
-  ordinal        | "RD"
+  ordinal        | "TH"
+  wrong_ordinal  | "RD"
+  after_period   | ".TH"
   time           | "A.M."
   unit           | "FT"
   vowel          | "U"
@@ -354,9 +356,16 @@ fn has_abbreviated_part(chars: [Char], rows: [Row]) -> Bool {
 
 fn is_number(chars: [Char]) -> Bool {
   first_letter = chars.find_where(is_letter) else return true
+  (number, ending) = (chars[..first_letter], text_of(chars[first_letter..]))
   first_letter > 0
-    and chars[..first_letter].all(char => char is '0'..='9' | '.')
-    and text_of(chars[first_letter..]) is "ST" | "ND" | "RD" | "TH" | "AM" | "PM" | "A.M" | "P.M"
+    and number.all(char => char is '0'..='9' | '.')
+    and (ending is "AM" | "PM" | "A.M" | "P.M" or is_ordinal(text_of(number), ending))
+}
+
+fn is_ordinal(number: Str, ending: Str) -> Bool {
+  value = (number.cut_last('.').1 else number).to_int() else return false
+  is_regular = value % 100 is 11 | 12 | 13 or value % 10 is not 1 | 2 | 3
+  ending == if is_regular { "TH" } else { ["ST", "ND", "RD"][value % 10 - 1] }
 }
 
 // The rule in README.md and NOTES.md.

@@ -124,9 +124,27 @@ test "of all two letters after a number, only those of an ordinal or a time pass
     }
   }
 
-  expect passed == ["AM", "ND", "PM", "RD", "ST", "TH"]
+  expect passed == ["AM", "PM", "TH"]
   expect listed("1ST 3RD 9AM 9am 9A.M. 9:30p.m. 1.5TH 10FT 10ft 9STS X9TH TH")
     == "10FT 10ft 9STS X9TH TH"
+}
+
+test "each number passes with the ending that it's spoken with, and no other" {
+  spoken = "hundredth first second third fourth fifth sixth seventh eighth ninth tenth eleventh"
+    + " twelfth thirteenth fourteenth fifteenth sixteenth seventeenth eighteenth nineteenth"
+  front = each("", "0", "1.", "99999999999999999999")
+  for number in 0..=1200 {
+    last_word = spoken.words().list()[if number % 100 < 20 { number % 100 } else { number % 10 }]
+    passed =
+      ["st", "nd", "rd", "th"].filter(ending => not is_listed_alone("{front}{number}{ending}"))
+    expect (number, passed) == (number, [last_word.last_bytes(2)])
+  }
+}
+
+test "an ending that isn't right after its digits makes no ordinal, but still makes a time" {
+  number = each("1", "2", "3", "9", "11")
+  expect is_listed_alone("{number}.{each("ST", "ND", "RD", "TH")}")
+  expect not is_listed_alone("{number}.{each("AM", "PM", "A.M", "P.M")}")
 }
 
 test "of all letters, only the five vowels make a word with small letters pass" {
