@@ -44,6 +44,7 @@
 - A plain word is still plain with 'S after it, or with S if it has at least three letters and that doesn't make it a word of an abbreviation.
 - A word of an abbreviation isn't looked for inside other words if it's a number or a plain word, so a row for OR doesn't get Ames.or9 listed. Nor is it looked for in a word's last 'S, so a row for S doesn't get Boone's listed.
 - Invisible characters are ignored in guessing at shorthand, but not in matching. So EVAC with a soft hyphen inside it is listed, and isn't expanded.
+- An ordinal's ending goes by the digits after its last period, so 1.5TH is one, and 1.1TH isn't.
 - Only an ASCII word is listed for having no vowel.
 - A table is refused if it repeats an abbreviation or one of its three columns, if a row has more or fewer cells than the first, or if one of a row's three cells is blank or has a line break, a tab or another control character. U+2028 and U+2029 are line breaks too. Cells are trimmed, column names may be in any case and order, and other columns and empty rows are ignored.
 - A cell or a draft that has only white space and invisible characters is blank. Format characters around an abbreviation, such as a byte order mark or a direction mark, are trimmed too.

@@ -107,6 +107,8 @@ A word that wasn't expanded is listed if it's all in capitals, has none of the v
 - the common words in [src/plain_words.txt](src/plain_words.txt)
 - the words of the table's full forms, even shorthand such as the HWY in a full form US HWY 9, wherever in the draft it stands
 
+ST, ND, RD or TH makes an ordinal only if it comes directly after digits, and is the ending that English gives them, as in 21ST, 22ND, 103RD, 11TH and 112TH. So 42ST and 9.RD are listed. But 21ST is always taken for an ordinal, even where it means 21 STREET.
+
 This is a guess. In a draft that's all capitals it also lists names and less common words, and it misses shorthand such as "Brdge" that has small letters and a vowel. To stop a name from being listed, give it a row, such as `POLK,POLK,POLK`.
 
 ## What's proved, and what's tested

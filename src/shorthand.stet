@@ -9,8 +9,8 @@ import ./words { Word }
 // Everyday words, and those that alerts often use, in capitals.
 const common_words: Str = embed "plain_words.txt"
 
-// These may follow a number with no space, as in 5TH and 9PM.
-const number_endings: List<Text> = ["ST", "ND", "RD", "TH", "AM", "PM", "A.M", "P.M"]
+// These may follow a number with no space, as in 9PM.
+const time_endings: List<Text> = ["AM", "PM", "A.M", "P.M"]
 
 // Both sets are in capitals. `plain` has the common words and the words of the full forms, and
 // `abbreviated` has the words of the abbreviations. `searcher` finds those of them that are neither
@@ -85,8 +85,23 @@ fn is_edge(beside: Char?) -> Bool {
 fn letter_count(word: Str) -> Int { word.char_list().count(unicode.is_letter) }
 
 fn is_number(key: Str) -> Bool {
-  ending = key[key.skip(0, ascii_set("0123456789."))..]
-  not key.chars.any(unicode.is_letter) or (ending.size < key.size and number_endings.has(ending))
+  size = key.skip(0, ascii_set("0123456789."))
+  ending = key[size..]
+  not key.chars.any(unicode.is_letter)
+    or (size > 0 and time_endings.has(ending))
+    or ordinal_ending(key[..size]) == ending
+}
+
+// The ending that English gives a number, or none if it doesn't end in a digit.
+fn ordinal_ending(number: [u8]) -> Str? {
+  match number {
+    [.., '1', '1'..='3'] => "TH"
+    [.., '1'] => "ST"
+    [.., '2'] => "ND"
+    [.., '3'] => "RD"
+    [.., '0'..='9'] => "TH"
+    else => none
+  }
 }
 
 fn is_all_capitals(word: Str) -> Bool {
