@@ -537,6 +537,15 @@ test "every period that was typed outside an abbreviation airs" with scenarios {
   })
 }
 
+test "a form that's only a period is refused, and so can't double the draft's" with scenarios {
+  with_tool(() => {
+    expect expand_with(["#,NO.,NO.", each("*,DOT,.", "*,DOT, . ")], "#*.\n", 80)
+      == refused("bad table: line 3: the short cell is only a period")
+    expect expand_with(["#,NO.,NO.", each("*,.,.", "*,.,DOT")], "#*.\n", 80)
+      == refused("bad table: line 3: the full cell is only a period")
+  })
+}
+
 test "a period that a form shares still ends a page's sentence" with scenarios {
   with_tool(() => {
     write_file("rows.csv", "abbreviation,full,short\n{period_rows.join("\n")}\n")
