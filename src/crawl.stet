@@ -91,6 +91,13 @@ pub spec fn are_clean_lines(draft: [u8], hits: [Hit]) -> Bool {
   }
 }
 
+// Whether something airs for each hit, in either form.
+pub spec fn none_vanishes(draft: [u8], hits: [Hit]) -> Bool {
+  every hit in hits {
+    form_text(draft, hits, hit, :full).size > 0 and form_text(draft, hits, hit, :short).size > 0
+  }
+}
+
 pub fn fit(draft: Str, hits: [Hit], max_chars: Size) -> Crawl {
   proved require search.are_in_order(draft, hits)
   claim result.forms.size == hits.size and result.text.bytes == aired(draft, hits, result.forms)
@@ -257,6 +264,26 @@ pub proof fn typed_period_airs(draft: [u8], hits: [Hit], forms: [Form], at: Int)
 
   whole_draft(draft, hits, forms)
   cut_stretch(draft, hits, forms, 0, at, draft.size)
+}
+
+// Two periods air side by side, the second the draft's own, only if they were doubled in the draft
+// or in the table.
+pub proof fn no_period_is_doubled(draft: [u8], hits: [Hit], forms: [Form], at: Int) {
+  require search.are_in_order(draft, hits), forms.size == hits.size, none_vanishes(draft, hits)
+  require is_own_period(draft, hits, at)
+  claim if aired_between(draft, hits, forms, 0, at).last() is some('.') {
+    was_doubled(draft, hits, forms, at)
+  }
+
+  last_period(draft, hits, forms, at, hits.size)
+}
+
+spec fn was_doubled(draft: [u8], hits: [Hit], forms: [Form], at: Int) -> Bool {
+  require forms.size == hits.size
+
+  is_own_period(draft, hits, at - 1) or any index, hit in hits {
+    hit.end == at and table_text(hit, forms[index]).ends_with("..")
+  }
 }
 
 // The same forms, but full up to and including the one at `last`.

@@ -157,6 +157,9 @@ claim before paging.fit(drafted, hits, max_chars, max_pages) {
     and any search.find_hits(searched, _) returned found { searched == drafted and found == hits }
 }
 
+// No abbreviation airs as nothing, which would let the form before it double the draft's period.
+claim before paging.fit(drafted, hits, _, _) { crawl.none_vanishes(drafted, hits) }
+
 // Nothing is written for a draft that's blank or has a control character.
 claim before io.write_stdout(_) {
   any paging.fit(drafted, _, _, _) returned _ {

@@ -612,7 +612,13 @@ test "matches a plain model" (
   squeeze: Squeeze,
 ) with scenarios {
   rows = drawn.map(row => Row { abbreviation: row.0.text, full: row.1.text, short: row.2.text })
-  compare_with_model(rows, parts.map(part => "{part.0.text}{part.1.text}").join(""), squeeze)
+  typed = parts.map(part => "{part.0.text}{part.1.text}").join("")
+  compare_with_model(rows, typed, squeeze)
+
+  // A form that's only a period gets the whole table refused, so the other rows are tried without
+  // it.
+  accepted = rows.filter(row => row.full != "." and row.short != ".")
+  if accepted.size < rows.size { compare_with_model(accepted, typed, squeeze) }
 }
 
 test "matches a plain model on a draft with control characters" (

@@ -388,6 +388,11 @@ pub fn refused(message: Str) -> CommandResult {
 }
 
 pub fn expected(typed: Str, typed_rows: [Row], budget: Int, max_pages: Int = 1) -> CommandResult {
+  for index, row in typed_rows {
+    column = if row.full == "." { "full" } else if row.short == "." { "short" } else { continue }
+    return refused("bad table: line {index + 2}: the {column} cell is only a period")
+  }
+
   chars = joined(typed).char_list()
   if chars.is_empty() { return refused("the draft is empty") }
   if chars.find_where(char => unicode.category(char).label == "Cc") is some(at) {

@@ -148,6 +148,19 @@ proof fn cut_replaced(
   }
 }
 
+// What airs last before a period of the draft's own is typed text, or a form that ends right there.
+proof fn last_period(draft: [u8], hits: [Hit], forms: [Form], at: Int, count: Int) {
+  require search.are_in_order(draft, hits), forms.size == hits.size, none_vanishes(draft, hits)
+  require is_own_period(draft, hits, at), 0 <= count <= hits.size
+  require every later in count..hits.size { at < hits[later].end }
+  decreases count
+  claim if replaced(draft, hits, forms, 0, at, count).last() is some('.') {
+    was_doubled(draft, hits, forms, at)
+  }
+
+  if count > 0 and at < hits[count - 1].end { last_period(draft, hits, forms, at, count - 1) }
+}
+
 pub spec fn are_no_longer(draft: [u8], hits: [Hit], shorter: [Form], longer: [Form]) -> Bool {
   shorter.size == hits.size and longer.size == hits.size and every index, hit in hits {
     form_text(draft, hits, hit, shorter[index]).char_count()
