@@ -2,7 +2,7 @@
 
 ## Open questions
 
-- **Should a form that's only a period be allowed?** It airs as nothing before a period of the draft's own. So if another abbreviation touches it in front, that one's last period ends up beside the draft's: with rows `#,NO.,NO.` and `*,.,.`, the draft `#*.` airs as `NO..`. The first form keeps its period, since the very next character of the draft isn't one. Refusing such a table would close this one gap in rule 14.
+- **Should a row for S get every possessive listed?** The S of Boone's has an apostrophe on one side and the word's edge on the other, so README.md's rule for a word inside another could be read to list it. It isn't listed, since a word is judged without its last 'S.
 
 ## Rules that must always hold
 
@@ -22,6 +22,7 @@
 14. A form's last period never airs directly before a period of the draft's own, which is one that's part of no matched abbreviation. No other character of a form is dropped.
 15. Every period that the operator typed outside an abbreviation airs.
 16. If no period comes directly after an abbreviation, every form airs and is counted as the table has it.
+17. No abbreviation airs as nothing.
 
 ## Other rules
 
@@ -51,4 +52,4 @@
 - Only the two characters right beside a space decide whether it holds a number or ends a sentence. A separate accent or an invisible character is neither a letter nor a digit, so a page may break in CAFÉ 9 if the É is an E with a separate accent.
 - A negative is found as an abbreviation is, but in any case. So it's a whole word in YES/NO and WAIT...NOT, but not in home.NOT, and an invisible character inside it, or between it and the space, hides it.
 - A page takes at least as far as its first break even if the budget has no room for its label.
-- A form whose period has an invisible character after it, such as a direction mark, doesn't end in a period, and so keeps it.
+- A form whose period has an invisible character after it, such as a direction mark, doesn't end in a period, and so keeps it. With one on either side, a form isn't only a period, and so isn't refused.

@@ -83,6 +83,8 @@ A page can look empty. An invisible character that stands alone between two spac
 
 The table is a UTF-8 CSV file whose first row names the columns `abbreviation`, `full` and `short`, as in [examples/desk.csv](examples/desk.csv). An abbreviation may be several words. It's matched exactly as it's spelled, capitals included, so an entry for OR leaves "or" alone. Its spacing is joined as a draft's is, so two rows that differ only in that are a repeat. The two forms keep their own spacing.
 
+A table is refused if a full or short form, once trimmed, is just one ordinary period. The message is like `line 3: the short cell is only a period`, and names the full cell if both are.
+
 An invisible character between an entry's words hides it. A zero-width space or a direction mark isn't white space, so joining keeps it. With one beside the space in ST LOUIS, and a row for ST, that airs as STREET LOUIS, and nothing is reported.
 
 A word is made of letters, digits and accents, in any script. An apostrophe or a period between two of those is part of it, so an entry for S isn't found in COUNTY'S or U.S. Any other punctuation, such as a hyphen or a slash, ends a word.

@@ -13,7 +13,7 @@ const desk_table = """
   MORE,AND SO ON...,ETC.
   #,NO.,NO.
   .5,.50,.5
-  *,.,.
+  *,..,..
   WIDE,W\u{ff0e},W.\u{200e}
   """
 
@@ -77,9 +77,9 @@ test "a form that doesn't end in an ordinary period airs whole" {
   expect fitted("WIDE.", 0) == ("W.\u{200e}.", 4)
 }
 
-test "a form that's only a period leaves the draft's" {
-  expect fitted("*.", 1) == (".", 0)
-  expect fitted("#*.", 100) == ("NO..", 0)
+test "a form that's only two periods still airs one of them" {
+  expect fitted("*.", 2) == ("..", 0)
+  expect fitted("#*.", 100) == ("NO...", 0)
 }
 
 test "a dropped period doesn't count against the budget" {

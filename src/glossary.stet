@@ -12,6 +12,7 @@ pub type TableError =
   | repeated_column(Text)
   | blank_cell(line: Int, column: Text)
   | control_character(line: Int, column: Text)
+  | only_a_period(line: Int, column: Text)
   | repeated(line: Int, abbreviation: Text, first_line: Int)
 
 pub fn TableError.message(self) -> Text {
@@ -22,6 +23,7 @@ pub fn TableError.message(self) -> Text {
     :blank_cell(line, column) => "line {line}: the {column} cell is blank"
     :control_character(line, column) =>
       "line {line}: the {column} cell has a line break, a tab or another control character"
+    :only_a_period(line, column) => "line {line}: the {column} cell is only a period"
     :repeated(line, abbreviation, first_line) =>
       "line {line}: {abbreviation} is already on line {first_line}"
   }
@@ -29,18 +31,20 @@ pub fn TableError.message(self) -> Text {
 
 spec fn is_good_cell(cell: [u8]) -> Bool { cell.size > 0 and draft.is_clean_line(utf8_chars(cell)) }
 
+spec fn is_good_form(form: [u8]) -> Bool { is_good_cell(form) and form != "." }
+
 spec fn is_spaced_like_a_draft(cell: [u8]) -> Bool {
   utf8_chars(cell) == draft.single_spaced(draft.words_of(utf8_chars(cell)))
 }
 
-// No cell is empty or has a line break or a control character, no abbreviation has spacing that a
-// joined draft can't have, and no two entries have the same abbreviation.
+// No cell is empty or has a line break or a control character, no form is only a period, no
+// abbreviation has spacing that a joined draft can't have, and no two entries have the same one.
 pub spec fn is_good_table(entries: [Entry]) -> Bool {
   every index, entry in entries {
     is_good_cell(entry.abbreviation)
       and is_spaced_like_a_draft(entry.abbreviation)
-      and is_good_cell(entry.full)
-      and is_good_cell(entry.short)
+      and is_good_form(entry.full)
+      and is_good_form(entry.short)
       and every earlier in 0..index { entries[earlier].abbreviation != entry.abbreviation }
   }
 }
@@ -79,9 +83,8 @@ fn read_entries(text: Str) -> List<Entry> {
       fail TableError.repeated(line, abbreviation, first_line)
     }
 
-    // A form keeps its direction marks, since they're for the viewer.
-    full = checked_cell(unicode.trim(rows.row[full_at]), line, "full")
-    short = checked_cell(unicode.trim(rows.row[short_at]), line, "short")
+    full = checked_form(rows.row[full_at], line, "full")
+    short = checked_form(rows.row[short_at], line, "short")
     first_lines[abbreviation] = line
     entries.push(Entry { abbreviation, full, short })
   }
@@ -107,6 +110,17 @@ fn checked_cell(cell: Str, line: Int, column: Str) -> Text {
   }
 
   cell
+}
+
+fn checked_form(cell: Str, line: Int, column: Str) -> Text {
+  claim if succeeds { is_good_form(result) }
+
+  // A form keeps its direction marks, since they're for the viewer.
+  form = checked_cell(unicode.trim(cell), line, column)
+
+  // Before a period of the draft's own, it would air as nothing.
+  if form == "." { fail TableError.only_a_period(line, column) }
+  form
 }
 
 fn without_padding(cell: Str) -> Str { unicode.trim_where(cell, draft.is_padding) }

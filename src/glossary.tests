@@ -117,6 +117,19 @@ test "a bad row is refused, with its line" {
   expect parse("{header}RTE,\"ROUTE,RT") fails :bad_csv(_)
 }
 
+test "a form that's only a period is refused, however it's padded" {
+  for char in chars_with("White_Space") {
+    period = "\"{char}.{char}\""
+    expect parse("{header}*,{period},{period}") fails :only_a_period(2, "full")
+    expect parse("{header}*,DOT,{period}") fails :only_a_period(2, "short")
+  }
+}
+
+test "an abbreviation may be only a period, and a form may be anything more or other" {
+  form = each("..", ". .", ".5", "!", "…", "\u{2024}", "\u{ff0e}", ".\u{200e}", "\u{200e}.")
+  expect parse("{header}.,{form},{form}") == [Entry { abbreviation: ".", full: form, short: form }]
+}
+
 test "a cell that only looks blank is refused too" {
   expect refusal("{header}NT,\u{200b},NOT") == "line 2: the full cell is blank"
 }

@@ -729,7 +729,7 @@ const dotted_rows: List<Row> = [
   Row { abbreviation: "JR", full: "JR.", short: "JR" },
   Row { abbreviation: "MT", full: "MTN", short: "MT." },
   Row { abbreviation: "U.S.", full: "U.S.A.", short: "U.S." },
-  Row { abbreviation: "#", full: "NO..", short: "." },
+  Row { abbreviation: "#", full: "NO..", short: ".." },
   Row { abbreviation: ".5", full: "0.5", short: ".5" },
 ]
 
