@@ -122,13 +122,13 @@ These are proved for every draft, table, budget and number of pages that the com
 - **Word edges.** An ASCII letter or digit is always part of a word. So is a straight apostrophe, a backtick or a period between two of those. In ASCII text, any other character ends a word, and so does either end of the draft.
 - **Matching.** Each abbreviation that's expanded stands as a whole word, and is the longest entry that does so at that place. None that stands as a whole word is missed, unless it starts inside an earlier one.
 - **The text for air** is the joined draft with each of those abbreviations replaced by its own full or short form. Nothing else changes but the period below, so an expansion is never expanded again. Pages give that same text if you take off their labels and join them with single spaces.
-- **Periods.** A form loses its last period exactly when the draft's next character is a period that's part of no matched abbreviation. Otherwise it airs whole. The budget counts only what airs. Every period that was typed outside an abbreviation airs in its place.
+- **Periods.** A form loses its last period exactly when the draft's next character is a period that's part of no matched abbreviation. Otherwise it airs whole. The budget counts only what airs. Every period that was typed outside an abbreviation airs in its place, and another airs right before it only if the draft or the form had two together.
 - **One line.** A crawl is one line, with no label, in just three cases: some choice of forms fits one line, the draft has no place to break, or only one page is allowed. That line is the one you'd get without `--pages`.
-- **Breaks.** A page breaks only where that's allowed, each label has the right two numbers, and there are no more pages than you allowed.
+- **Breaks.** A page breaks only where that's allowed, and so never between two digits of the draft, or directly after one of the five negatives that stands as a whole word in it. Each label has the right two numbers, and there are no more pages than you allowed.
 - **The budget.** If any choice of forms and breaks fits within the pages allowed, every page fits, label included, and no choice takes fewer pages. Otherwise every entry is short.
 - **Fallbacks.** In a crawl that fits, expansions fall back from the last, skipping any that wouldn't get shorter. They stop as soon as the crawl fits on that fewest number of pages.
 - **The report** lists every fallback, then every doubtful expansion, then every unexpanded word that the guess takes for shorthand, then every page that's too long. It lists nothing else. Its positions and numbers are right, and it quotes forms as the table has them. The guess is asked about every unexpanded word that has an ASCII letter or digit, but its answers are only tested.
-- **The table.** No abbreviation or form that's read from it is empty, or has a line break or a control character. No abbreviation is repeated, and each is spaced as a joined draft is. Other columns aren't checked.
+- **The table.** No abbreviation or form that's read from it is empty, or has a line break or a control character. No form is only a period, so no abbreviation airs as nothing. No abbreviation is repeated, and each is spaced as a joined draft is. Other columns aren't checked.
 - **Exit codes.** With 0, 1 or 4, standard output has the crawl and nothing else, with one line for each page.
   - 0 means that every page fits, and the whole report was written.
   - 1 means that a page is too long. Its report is written too, as far as standard error will take it.
@@ -138,13 +138,13 @@ These are proved for every draft, table, budget and number of pages that the com
   - `--help` and a bad command line write no crawl. Their codes come from Stet's library, and aren't covered here.
 - **No crash** comes from an index, a slice or an overflow in the program's own code.
 
-The proofs rely on the claims of Stet's libraries. They don't rule out a crash inside one, or running out of memory, and they don't show that a run ends.
+The proofs rely on the claims of Stet's libraries. They don't rule out a crash inside one, or running out of memory, and they don't show that a run ends. The guess at shorthand stops the program on purpose, after the crawl is written, if its search of the table's words would take over four gigabytes or gives a place that's no character's edge.
 
 Only tested:
 
 - **Where a word ends beside a character that isn't ASCII,** such as an accented letter or the curly apostrophe in COUNTY’S. Every character in Unicode is tried, at the edge of a word and inside one, and so is every emoji character with its selectors.
 - **Which of the allowed breaks a page ends at:** what counts as a sentence end, including a period that a form shares, that a page prefers one, and how the pages of an overrun are filled. Short drafts are compared, at each budget, with a model that tries every choice of forms and breaks.
-- **The guess at what's shorthand.** Nothing proves that the desk is told of an abbreviation that wasn't expanded. The guess is tried on every two-letter ending of a number and every letter as a vowel, and is compared with a plain model on words in any case.
+- **The guess at what's shorthand.** Nothing proves that the desk is told of an abbreviation that wasn't expanded. The guess is tried on every two-letter ending of a number, every ordinal up to 1200TH and every letter as a vowel. It's compared with a plain model on words in any case, and on abbreviations with each short run of letters, marks and digits on either side.
 - **That good input is accepted and read rightly:** that the options mean what they say, that one page is the default, that a good draft or table isn't refused, and that each row of the table becomes an entry with the right two forms.
 - **That bad input is refused:** that a bad command line exits with 2, the wording of a refusal, and that a cell or a draft with only invisible characters counts as blank.
 

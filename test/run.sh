@@ -68,6 +68,10 @@ head -n 1 out | grep -qxF '(1/2) ALL U.S.'
 expect_exit 0 --table cured.csv --budget 28 --pages 2 roads.txt
 head -n 1 out | grep -qxF '(1/2) ALL U.S. ROADS ARE'
 
+# A negative stays with the word after it, but with no more than that.
+echo 'RESIDENTS, DO NOT YET EVAC THE AREA' | expect_exit 0 --table desk.csv --budget 27 --pages 2
+printf '(1/2) RESIDENTS, DO NOT YET\n(2/2) EVACUATE THE AREA\n' | diff - out
+
 # A zero-width space that stands alone can get a page of its own.
 printf 'Shelter \342\200\213 indoors' | expect_exit 0 --table desk.csv --budget 13 --pages 3
 printf '(1/3) Shelter\n(2/3) \342\200\213\n(3/3) indoors\n' | diff - out
@@ -110,6 +114,13 @@ awk 'BEGIN { for (i = 0; i < 1000000; i++) print "CNTY." }' > sentences.txt
 expect_exit 0 --table desk.csv --budget 1000005 --pages 4 sentences.txt
 [ "$(awk 'length == 1000005' out | wc -l)" -eq 4 ]
 [ "$(grep -cF '..' out)" -eq 0 ]
+
+# A million negatives, or a million numbers, have no break at all.
+for word in NOT 555; do
+  awk -v word=$word 'BEGIN { for (i = 0; i < 1000000; i++) print word }' > unbroken.txt
+  expect_exit 1 --table desk.csv --budget 900000 --pages 9 unbroken.txt
+  [ "$(cat err)" = 'overrun: 3099999 characters over the budget of 900000' ]
+done
 
 # A word that's split by a million soft hyphens is still one word, and they're skipped in one pass.
 awk 'BEGIN { printf "EVAC"; for (i = 0; i < 1000000; i++) printf "\302\255"; print "UEE" }' > soft.txt
