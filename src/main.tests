@@ -4,257 +4,243 @@ import server/scenarios { CommandResult, run_command, start_command, write_file 
 import ./model { Control, Row, Separator, Spelling, Term, Token, refused }
 import ./properties { chars_with }
 
-const desk_table = """
-  abbreviation,full,short
-  SVR,SEVERE,SEVERE
-  SVR TSTM WRNG,SEVERE THUNDERSTORM WARNING,SEVERE STORM WARNING
-  EVAC,EVACUATE,LEAVE
-  RTE,ROUTE,RT
-  """
+const desk_rows: List<Row> = [
+  Row("SVR", "SEVERE", "SEVERE"),
+  Row("SVR TSTM WRNG", "SEVERE THUNDERSTORM WARNING", "SEVERE STORM WARNING"),
+  Row("EVAC", "EVACUATE", "LEAVE"),
+  Row("RTE", "ROUTE", "RT"),
+]
 
-fn with_tool(scene: fn()) {
-  files: [(Str, [u8])] = [("desk.csv", desk_table), ("draft.txt", "EVAC RTE 9\n")]
+// Runs the scene on a new machine that has the command and these files.
+fn with_tool(files: [(Str, [u8])], scene: fn()) {
   scenarios.run(main, autostart: false, files: files, scene)
 }
 
-fn expand(typed: Str, budget: Int) -> CommandResult {
-  run_command("--table desk.csv --budget {budget}", input: typed)
+fn csv_of(rows: [Row]) -> Text {
+  lines = rows.map(row => "{row.abbreviation},{row.full},{row.short}\n")
+  "abbreviation,full,short\n{lines.join("")}"
 }
 
-// The same, with a table of these rows.
-fn expand_with(rows: [Str], typed: Str, budget: Int) -> CommandResult {
-  write_file("rows.csv", "abbreviation,full,short\n{rows.join("\n")}\n")
-  run_command("--table rows.csv --budget {budget}", input: typed)
+// Runs the command on a table of these rows. Without `pages`, it isn't given --pages.
+fn expand(rows: [Row], typed: Str, budget: Int, pages: Int? = none) -> CommandResult {
+  var arguments = "--table table.csv --budget {budget}", outcome = CommandResult {}
+  if pages is some(count) { arguments.add(" --pages {count}") }
+  with_tool([("table.csv", csv_of(rows))], () => { outcome = run_command(arguments, input: typed) })
+  outcome
+}
+
+// For a test that spells out its own command line.
+fn with_desk_files(scene: fn()) {
+  with_tool([("desk.csv", csv_of(desk_rows)), ("draft.txt", "EVAC RTE 9\n")], scene)
 }
 
 test "the draft comes from a file or from standard input" with scenarios {
-  with_tool(() => {
-    aired = CommandResult { stdout: "EVACUATE ROUTE 9\n" }
+  aired = CommandResult { stdout: "EVACUATE ROUTE 9\n" }
+  with_desk_files(() => {
     expect run_command("-t desk.csv -b 16 draft.txt") == aired
     expect run_command("-t desk.csv -b 16 -", input: "EVAC RTE 9") == aired
-    expect expand("EVAC RTE 9\r\n", 16) == aired
-    expect expand("SVR TSTM\nWRNG\n", 80)
-      == CommandResult { stdout: "SEVERE THUNDERSTORM WARNING\n" }
-    expect expand("", 0) == refused("the draft is empty")
   })
+
+  expect expand(desk_rows, "EVAC RTE 9\r\n", 16) == aired
+  expect expand(desk_rows, "SVR TSTM\nWRNG\n", 80)
+    == CommandResult { stdout: "SEVERE THUNDERSTORM WARNING\n" }
+  expect expand(desk_rows, "", 0) == refused("the draft is empty")
 }
 
 test "positions count the characters of the joined draft" with scenarios {
-  with_tool(() => {
-    expect expand("\u{feff} ÉVAC?\r\n\r\nEVAC;\rRTE\u{2028}9\n", 17) == CommandResult {
-      stdout: "ÉVAC? LEAVE; RT 9\n",
-      stderr: """
-        fallback at character 7: EVAC is written as "LEAVE", not "EVACUATE"
-        fallback at character 13: RTE is written as "RT", not "ROUTE"
-        unrecognized at character 1: ÉVAC
+  expect expand(desk_rows, "\u{feff} ÉVAC?\r\n\r\nEVAC;\rRTE\u{2028}9\n", 17) == CommandResult {
+    stdout: "ÉVAC? LEAVE; RT 9\n",
+    stderr: """
+      fallback at character 7: EVAC is written as "LEAVE", not "EVACUATE"
+      fallback at character 13: RTE is written as "RT", not "ROUTE"
+      unrecognized at character 1: ÉVAC
 
-        """,
-    }
-  })
+      """,
+  }
 }
 
 test "spacing in the draft doesn't hide an entry" with scenarios {
-  with_tool(() => {
-    rows = [
-      "ST,STREET,ST",
-      "ST LOUIS,SAINT LOUIS,ST LOUIS",
-      "WRNG,WARNING,WARNING",
-      "TOR WRNG,TORNADO WARNING,TORNADO WARNING",
-      "CNTY,COUNTY,CO.",
-    ]
-    expect expand_with(rows, "  TOR  WRNG\tFOR ST\u{a0}LOUIS \u{a0} CNTY\n", 38)
-      == CommandResult { stdout: "TORNADO WARNING FOR SAINT LOUIS COUNTY\n" }
-  })
+  rows = [
+    Row("ST", "STREET", "ST"),
+    Row("ST LOUIS", "SAINT LOUIS", "ST LOUIS"),
+    Row("WRNG", "WARNING", "WARNING"),
+    Row("TOR WRNG", "TORNADO WARNING", "TORNADO WARNING"),
+    Row("CNTY", "COUNTY", "CO."),
+  ]
+  expect expand(rows, "  TOR  WRNG\tFOR ST\u{a0}LOUIS \u{a0} CNTY\n", 38)
+    == CommandResult { stdout: "TORNADO WARNING FOR SAINT LOUIS COUNTY\n" }
 }
 
 test "spacing in the table doesn't hide an entry" with scenarios {
-  with_tool(() => {
-    rows = ["ST,STREET,ST", "ST\u{a0} LOUIS,SAINT LOUIS,ST LOUIS", "EVAC,EVACUATE,LEAVE"]
-    expect expand_with(rows, "EVAC    ST LOUIS\n", 19) == CommandResult {
-      stdout: "EVACUATE ST LOUIS\n",
-      stderr: "fallback at character 6: ST LOUIS is written as \"ST LOUIS\", not \"SAINT LOUIS\"\n",
-    }
-  })
+  rows = [
+    Row("ST", "STREET", "ST"),
+    Row("ST\u{a0} LOUIS", "SAINT LOUIS", "ST LOUIS"),
+    Row("EVAC", "EVACUATE", "LEAVE"),
+  ]
+  expect expand(rows, "EVAC    ST LOUIS\n", 19) == CommandResult {
+    stdout: "EVACUATE ST LOUIS\n",
+    stderr: "fallback at character 6: ST LOUIS is written as \"ST LOUIS\", not \"SAINT LOUIS\"\n",
+  }
 }
 
 test "no kind or amount of white space changes the crawl or its report" with scenarios {
-  with_tool(() => {
-    typed = "SVR TSTM WRNG BRDG EVAC RTE 9"
-    budget = each(55, 46, 10)
-    usual = expand(typed, budget)
-    for char in chars_with("White_Space") {
-      for gap in ["{char}", "{char} {char}"] {
-        expect expand("{gap}{typed.replace(" ", gap)}{gap}", budget) == usual
-      }
+  typed = "SVR TSTM WRNG BRDG EVAC RTE 9"
+  budget = each(55, 46, 10)
+  usual = expand(desk_rows, typed, budget)
+  for char in chars_with("White_Space") {
+    for gap in ["{char}", "{char} {char}"] {
+      expect expand(desk_rows, "{gap}{typed.replace(" ", gap)}{gap}", budget) == usual
     }
-  })
+  }
 }
 
 test "an overrun is reported, and the crawl is still written" with scenarios {
-  with_tool(() => {
-    expect expand("SVR", 5) == CommandResult {
-      exit_code: 1,
-      stdout: "SEVERE\n",
-      stderr: "overrun: 1 character over the budget of 5\n",
-    }
-  })
+  expect expand(desk_rows, "SVR", 5) == CommandResult {
+    exit_code: 1,
+    stdout: "SEVERE\n",
+    stderr: "overrun: 1 character over the budget of 5\n",
+  }
 }
 
 test "every fallback is listed, with its place in the draft" with scenarios {
-  with_tool(() => {
-    expect expand("RTE 9 — EVAC RTE 4", 21) == CommandResult {
-      stdout: "ROUTE 9 — LEAVE RT 4\n",
-      stderr: """
-        fallback at character 9: EVAC is written as "LEAVE", not "EVACUATE"
-        fallback at character 14: RTE is written as "RT", not "ROUTE"
+  expect expand(desk_rows, "RTE 9 — EVAC RTE 4", 21) == CommandResult {
+    stdout: "ROUTE 9 — LEAVE RT 4\n",
+    stderr: """
+      fallback at character 9: EVAC is written as "LEAVE", not "EVACUATE"
+      fallback at character 14: RTE is written as "RT", not "ROUTE"
 
-        """,
-    }
-  })
+      """,
+  }
 }
 
 test "an overrun lists its fallbacks, but not an entry whose two forms are the same"
     with scenarios {
-  with_tool(() => {
-    expect expand("SVR EVAC", 10) == CommandResult {
-      exit_code: 1,
-      stdout: "SEVERE LEAVE\n",
-      stderr: """
-        fallback at character 5: EVAC is written as "LEAVE", not "EVACUATE"
-        overrun: 2 characters over the budget of 10
+  expect expand(desk_rows, "SVR EVAC", 10) == CommandResult {
+    exit_code: 1,
+    stdout: "SEVERE LEAVE\n",
+    stderr: """
+      fallback at character 5: EVAC is written as "LEAVE", not "EVACUATE"
+      overrun: 2 characters over the budget of 10
 
-        """,
-    }
-  })
+      """,
+  }
 }
 
 test "unrecognized shorthand is listed, and airs as it was typed" with scenarios {
-  with_tool(() => {
-    expect expand("EVAC CNTY RTE 9 TO HWY 4", 27) == CommandResult {
-      stdout: "EVACUATE CNTY RT 9 TO HWY 4\n",
-      stderr: """
-        fallback at character 11: RTE is written as "RT", not "ROUTE"
-        unrecognized at character 6: CNTY
-        unrecognized at character 20: HWY
+  expect expand(desk_rows, "EVAC CNTY RTE 9 TO HWY 4", 27) == CommandResult {
+    stdout: "EVACUATE CNTY RT 9 TO HWY 4\n",
+    stderr: """
+      fallback at character 11: RTE is written as "RT", not "ROUTE"
+      unrecognized at character 6: CNTY
+      unrecognized at character 20: HWY
 
-        """,
-    }
-  })
+      """,
+  }
 }
 
 test "a number from an abbreviation isn't shorthand when it's run into a word" with scenarios {
-  with_tool(() => {
-    expect expand_with(["RTE 9,COAST ROAD,COAST RD"], "Use exit 9.Avoid RTE 9\n", 80)
-      == CommandResult { stdout: "Use exit 9.Avoid COAST ROAD\n" }
-  })
+  expect expand([Row("RTE 9", "COAST ROAD", "COAST RD")], "Use exit 9.Avoid RTE 9\n", 80)
+    == CommandResult { stdout: "Use exit 9.Avoid COAST ROAD\n" }
 }
 
 test "an abbreviation with a mark or a digit of its own is listed when it's run into a word"
     with scenarios {
-  with_tool(() => {
-    rows = ["GOV'T,GOVERNMENT,GOVERNMENT", "N.E.,NORTHEAST,NE", "I95,INTERSTATE 95,I-95"]
-    typed = "Stay home.GOV'T and local GOV'Ts say go home.N.E. roads and Exit4I95 are closed\n"
-    expect expand_with(rows, typed, 80) == CommandResult {
-      stdout: typed,
-      stderr: """
-        unrecognized at character 6: home.GOV'T
-        unrecognized at character 27: GOV'Ts
-        unrecognized at character 41: home.N.E
-        unrecognized at character 61: Exit4I95
+  rows = [
+    Row("GOV'T", "GOVERNMENT", "GOVERNMENT"),
+    Row("N.E.", "NORTHEAST", "NE"),
+    Row("I95", "INTERSTATE 95", "I-95"),
+  ]
+  typed = "Stay home.GOV'T and local GOV'Ts say go home.N.E. roads and Exit4I95 are closed\n"
+  expect expand(rows, typed, 80) == CommandResult {
+    stdout: typed,
+    stderr: """
+      unrecognized at character 6: home.GOV'T
+      unrecognized at character 27: GOV'Ts
+      unrecognized at character 41: home.N.E
+      unrecognized at character 61: Exit4I95
 
-        """,
-    }
-  })
+      """,
+  }
 }
 
 test "ST or RD after a number is listed if it isn't that number's ordinal" with scenarios {
-  with_tool(() => {
-    typed = "AVOID 42ST, 21ST, 112TH, 85RD, 103RD, 11ST, 9PM AND 9.RD\n"
-    expect expand_with(["ST,STREET,ST", "RD,ROAD,RD"], typed, 80) == CommandResult {
-      stdout: typed,
-      stderr: """
-        unrecognized at character 7: 42ST
-        unrecognized at character 26: 85RD
-        unrecognized at character 39: 11ST
-        unrecognized at character 53: 9.RD
+  typed = "AVOID 42ST, 21ST, 112TH, 85RD, 103RD, 11ST, 9PM AND 9.RD\n"
+  expect expand([Row("ST", "STREET", "ST"), Row("RD", "ROAD", "RD")], typed, 80) == CommandResult {
+    stdout: typed,
+    stderr: """
+      unrecognized at character 7: 42ST
+      unrecognized at character 26: 85RD
+      unrecognized at character 39: 11ST
+      unrecognized at character 53: 9.RD
 
-        """,
-    }
-  })
+      """,
+  }
 }
 
-const road_rows: List<Str> = [
-  "N,NORTH,N", "NB,NORTHBOUND,NORTH", "SB,SOUTHBOUND,SOUTH", "RTE,ROUTE,RT", "EVAC,EVACUATE,LEAVE",
+const road_rows: List<Row> = [
+  Row("N", "NORTH", "N"),
+  Row("NB", "NORTHBOUND", "NORTH"),
+  Row("SB", "SOUTHBOUND", "SOUTH"),
+  Row("RTE", "ROUTE", "RT"),
+  Row("EVAC", "EVACUATE", "LEAVE"),
 ]
 
 test "half of a compound is expanded, but is reported as doubtful" with scenarios {
-  with_tool(() => {
-    expect expand_with(road_rows, "SHELTER N/A ON RTE-9 NB/SB\n", 80) == CommandResult {
-      stdout: "SHELTER NORTH/A ON ROUTE-9 NORTHBOUND/SOUTHBOUND\n",
-      stderr: "doubtful at character 9: N is written as \"NORTH\", but is joined to another word\n",
-    }
-  })
+  expect expand(road_rows, "SHELTER N/A ON RTE-9 NB/SB\n", 80) == CommandResult {
+    stdout: "SHELTER NORTH/A ON ROUTE-9 NORTHBOUND/SOUTHBOUND\n",
+    stderr: "doubtful at character 9: N is written as \"NORTH\", but is joined to another word\n",
+  }
 }
 
 test "a doubtful expansion is reported in the form that aired" with scenarios {
-  with_tool(() => {
-    expect expand_with(road_rows, "SEE ready.gov/EVAC\n", 18) == CommandResult {
-      exit_code: 1,
-      stdout: "SEE ready.gov/LEAVE\n",
-      stderr: """
-        fallback at character 15: EVAC is written as "LEAVE", not "EVACUATE"
-        doubtful at character 15: EVAC is written as "LEAVE", but is joined to another word
-        overrun: 1 character over the budget of 18
+  expect expand(road_rows, "SEE ready.gov/EVAC\n", 18) == CommandResult {
+    exit_code: 1,
+    stdout: "SEE ready.gov/LEAVE\n",
+    stderr: """
+      fallback at character 15: EVAC is written as "LEAVE", not "EVACUATE"
+      doubtful at character 15: EVAC is written as "LEAVE", but is joined to another word
+      overrun: 1 character over the budget of 18
 
-        """,
-    }
-  })
+      """,
+  }
 }
 
 test "a letter of any script makes a compound, but a digit or a symbol doesn't" with scenarios {
-  with_tool(() => {
-    expect expand_with(road_rows, "避-N N/ж 𐐨/N ٣-N N-⚠ N--a", 80).stderr == """
-      doubtful at character 3: N is written as "NORTH", but is joined to another word
-      doubtful at character 5: N is written as "NORTH", but is joined to another word
-      doubtful at character 11: N is written as "NORTH", but is joined to another word
+  expect expand(road_rows, "避-N N/ж 𐐨/N ٣-N N-⚠ N--a", 80).stderr == """
+    doubtful at character 3: N is written as "NORTH", but is joined to another word
+    doubtful at character 5: N is written as "NORTH", but is joined to another word
+    doubtful at character 11: N is written as "NORTH", but is joined to another word
 
-      """
-  })
+    """
 }
 
 test "an entry that airs as it was typed isn't doubtful" with scenarios {
-  with_tool(() => {
-    expect expand_with(road_rows + ["N/A,N/A,N/A"], "SHELTER N/A", 80)
-      == CommandResult { stdout: "SHELTER N/A\n" }
-    expect expand_with(road_rows, "N/A", 3) == CommandResult {
-      stdout: "N/A\n",
-      stderr: "fallback at character 1: N is written as \"N\", not \"NORTH\"\n",
-    }
-  })
+  expect expand(road_rows + [Row("N/A", "N/A", "N/A")], "SHELTER N/A", 80)
+    == CommandResult { stdout: "SHELTER N/A\n" }
+  expect expand(road_rows, "N/A", 3) == CommandResult {
+    stdout: "N/A\n",
+    stderr: "fallback at character 1: N is written as \"N\", not \"NORTH\"\n",
+  }
 }
 
 test "a direction mark goes to air, but can't reorder a line of the report" with scenarios {
-  with_tool(() => {
-    expect expand("BR\u{202e}DG", 80) == CommandResult {
-      stdout: "BR\u{202e}DG\n",
-      stderr: "unrecognized at character 1: BR\u{fffd}DG\n",
-    }
-  })
+  expect expand(desk_rows, "BR\u{202e}DG", 80) == CommandResult {
+    stdout: "BR\u{202e}DG\n",
+    stderr: "unrecognized at character 1: BR\u{fffd}DG\n",
+  }
 }
 
 test "a form airs with its direction marks" with scenarios {
-  with_tool(() => {
-    short = "\u{200e}LEAVE\u{200e}"
-    expect expand_with(["EVAC,EVACUATE,{short}"], "EVAC NOW\n", 11) == CommandResult {
-      stdout: "{short} NOW\n",
-      stderr: "fallback at character 1: EVAC is written as \"\u{fffd}LEAVE\u{fffd}\", not \"EVACUATE\"\n",
-    }
-  })
+  short = "\u{200e}LEAVE\u{200e}"
+  expect expand([Row("EVAC", "EVACUATE", short)], "EVAC NOW\n", 11) == CommandResult {
+    stdout: "{short} NOW\n",
+    stderr: "fallback at character 1: EVAC is written as \"\u{fffd}LEAVE\u{fffd}\", not \"EVACUATE\"\n",
+  }
 }
 
 test "bad input puts nothing on air" with scenarios {
-  with_tool(() => {
-    write_file("twice.csv", "{desk_table}\nRTE,RATE,RT")
+  with_desk_files(() => {
+    write_file("twice.csv", csv_of(desk_rows + [Row("RTE", "RATE", "RT")]))
     write_file("latin1", [0xd1])
     expect run_command("-t twice.csv -b 9 draft.txt")
       == refused("bad table: line 6: RTE is already on line 5")
@@ -274,336 +260,284 @@ test "bad input puts nothing on air" with scenarios {
 }
 
 test "a draft with a control character is refused" with scenarios {
-  with_tool(() => {
-    expect expand_with(road_rows, "EVAC\n\n  RTE 8\u{8}9\u{1b}\n", 80)
-      == refused("the draft has control character U+0008 at character 11")
-  })
+  expect expand(road_rows, "EVAC\n\n  RTE 8\u{8}9\u{1b}\n", 80)
+    == refused("the draft has control character U+0008 at character 11")
 }
 
 test "every control character but white space is refused, and none of its neighbors"
     with scenarios {
-  with_tool(() => {
-    for code in 0..=0xa1 {
-      char = Char(u8(code))
-      outcome = expand("\u{feff}\tÉ  \u{200e}{char}", 80)
-      if code is 0x00..=0x08 | 0x0e..=0x1f | 0x7f..=0x84 | 0x86..=0x9f {
-        name = "U+00{code.hex(2).upper_ascii()}"
-        expect outcome == refused("the draft has control character {name} at character 4")
-      } else {
-        expect (code, outcome.exit_code) == (code, 0)
-      }
+  for code in 0..=0xa1 {
+    char = Char(u8(code))
+    outcome = expand(desk_rows, "\u{feff}\tÉ  \u{200e}{char}", 80)
+    if code is 0x00..=0x08 | 0x0e..=0x1f | 0x7f..=0x84 | 0x86..=0x9f {
+      name = "U+00{code.hex(2).upper_ascii()}"
+      expect outcome == refused("the draft has control character {name} at character 4")
+    } else {
+      expect (code, outcome.exit_code) == (code, 0)
     }
-  })
+  }
 }
 
 test "a draft that was lost doesn't blank the crawl" with scenarios {
-  with_tool(() => {
-    expect expand_with(road_rows, each("", " \r\n\t\u{200b}\n"), 80)
-      == refused("the draft is empty")
-  })
+  expect expand(road_rows, each("", " \r\n\t\u{200b}\n"), 80) == refused("the draft is empty")
 }
 
 test "a draft that a viewer couldn't see is refused, but not one with a single mark"
     with scenarios {
-  with_tool(() => {
-    chars = chars_with(each("White_Space", "Default_Ignorable_Code_Point", "Format"))
-    unseen = chars.map(char => "{char}").join(each("", " "))
-    expect expand(unseen, 80) == refused("the draft is empty")
-    expect expand("{unseen}.{unseen}", 100_000).exit_code == 0
-  })
+  chars = chars_with(each("White_Space", "Default_Ignorable_Code_Point", "Format"))
+  unseen = chars.map(char => "{char}").join(each("", " "))
+  expect expand(desk_rows, unseen, 80) == refused("the draft is empty")
+  expect expand(desk_rows, "{unseen}.{unseen}", 100_000).exit_code == 0
 }
 
 test "a crawl that can't be written isn't a success" with scenarios {
-  with_tool(() => {
+  with_desk_files(() => {
     process = start_command("-t desk.csv -b 80 draft.txt")
     process.close_output()
     expect process.wait_for_exit(1m) == 3
   })
 }
 
-const storm_table = """
-  abbreviation,full,short
-  SVR TSTM WRNG,SEVERE THUNDERSTORM WARNING,SEVERE T-STORM WARNING
-  TOR WRNG,TORNADO WARNING,TORNADO WARNING
-  EVAC,EVACUATE,LEAVE
-  IMMED,IMMEDIATELY,NOW
-  RTE,ROUTE,RT
-  CNTY,COUNTY,CO.
-  NB,NORTHBOUND,NORTH
-  ST.,SAINT,ST.
-  """
-
-fn expand_over(pages: Int, typed: Str, budget: Int) -> CommandResult {
-  write_file("storm.csv", storm_table)
-  run_command("--table storm.csv --budget {budget} --pages {pages}", input: typed)
-}
+const storm_rows: List<Row> = [
+  Row("SVR TSTM WRNG", "SEVERE THUNDERSTORM WARNING", "SEVERE T-STORM WARNING"),
+  Row("TOR WRNG", "TORNADO WARNING", "TORNADO WARNING"),
+  Row("EVAC", "EVACUATE", "LEAVE"),
+  Row("IMMED", "IMMEDIATELY", "NOW"),
+  Row("RTE", "ROUTE", "RT"),
+  Row("CNTY", "COUNTY", "CO."),
+  Row("NB", "NORTHBOUND", "NORTH"),
+  Row("ST.", "SAINT", "ST."),
+]
 
 test "a crawl that fits one line by falling back isn't paged" with scenarios {
-  with_tool(() => {
-    expect expand_over(3, "SVR TSTM WRNG. EVAC RTE 9 IMMED\n", 49) == CommandResult {
-      stdout: "SEVERE THUNDERSTORM WARNING. EVACUATE ROUTE 9 NOW\n",
-      stderr: "fallback at character 27: IMMED is written as \"NOW\", not \"IMMEDIATELY\"\n",
-    }
-  })
+  expect expand(storm_rows, "SVR TSTM WRNG. EVAC RTE 9 IMMED\n", 49, pages: 3) == CommandResult {
+    stdout: "SEVERE THUNDERSTORM WARNING. EVACUATE ROUTE 9 NOW\n",
+    stderr: "fallback at character 27: IMMED is written as \"NOW\", not \"IMMEDIATELY\"\n",
+  }
 }
 
 test "a page ends with its sentence, if the rest still fits" with scenarios {
-  with_tool(() => {
-    typed = "TOR WRNG. GO TO A BASEMENT IMMED\n"
-    expect expand_over(3, typed, 34).stdout
-      == "(1/2) TORNADO WARNING.\n(2/2) GO TO A BASEMENT IMMEDIATELY\n"
-    expect expand_over(3, typed, 33).stdout
-      == "(1/2) TORNADO WARNING. GO TO A\n(2/2) BASEMENT IMMEDIATELY\n"
-    expect expand_over(3, typed, each(33, 34)).exit_code == 0
-  })
+  typed = "TOR WRNG. GO TO A BASEMENT IMMED\n"
+  expect expand(storm_rows, typed, 34, pages: 3).stdout
+    == "(1/2) TORNADO WARNING.\n(2/2) GO TO A BASEMENT IMMEDIATELY\n"
+  expect expand(storm_rows, typed, 33, pages: 3).stdout
+    == "(1/2) TORNADO WARNING. GO TO A\n(2/2) BASEMENT IMMEDIATELY\n"
+  expect expand(storm_rows, typed, each(33, 34), pages: 3).exit_code == 0
 }
 
 test "the period of an abbreviation doesn't end a sentence" with scenarios {
-  with_tool(() => {
-    typed = "TOR WRNG! GO NOW! DO NOT WAIT\nSHELTER AT ST. PAUL HIGH SCHOOL GYM\n"
-    outcome = expand_over(4, typed, 40)
-    expect outcome.exit_code == 0
-    expect outcome.stdout == """
-      (1/3) TORNADO WARNING! GO NOW!
-      (2/3) DO NOT WAIT SHELTER AT SAINT PAUL
-      (3/3) HIGH SCHOOL GYM
+  typed = "TOR WRNG! GO NOW! DO NOT WAIT\nSHELTER AT ST. PAUL HIGH SCHOOL GYM\n"
+  outcome = expand(storm_rows, typed, 40, pages: 4)
+  expect outcome.exit_code == 0
+  expect outcome.stdout == """
+    (1/3) TORNADO WARNING! GO NOW!
+    (2/3) DO NOT WAIT SHELTER AT SAINT PAUL
+    (3/3) HIGH SCHOOL GYM
 
-      """
-  })
+    """
 }
 
 const polk_draft = "TOR WRNG FOR POLK CNTY UNTIL 9 PM. EVAC RTE 9 NB IMMED\n"
 
 test "expansions fall back to save a page, and are listed by their place in the draft"
     with scenarios {
-  with_tool(() => {
-    expect expand_over(9, polk_draft, 44) == CommandResult {
-      stdout: """
-        (1/2) TORNADO WARNING FOR POLK COUNTY
-        (2/2) UNTIL 9 PM. EVACUATE ROUTE 9 NORTH NOW
+  expect expand(storm_rows, polk_draft, 44, pages: 9) == CommandResult {
+    stdout: """
+      (1/2) TORNADO WARNING FOR POLK COUNTY
+      (2/2) UNTIL 9 PM. EVACUATE ROUTE 9 NORTH NOW
 
-        """,
-      stderr: """
-        fallback at character 47: NB is written as "NORTH", not "NORTHBOUND"
-        fallback at character 50: IMMED is written as "NOW", not "IMMEDIATELY"
-        unrecognized at character 14: POLK
+      """,
+    stderr: """
+      fallback at character 47: NB is written as "NORTH", not "NORTHBOUND"
+      fallback at character 50: IMMED is written as "NOW", not "IMMEDIATELY"
+      unrecognized at character 14: POLK
 
-        """,
-    }
-  })
+      """,
+  }
 }
 
 test "the last page allowed takes all that's left, and its overrun is reported" with scenarios {
-  with_tool(() => {
-    expect expand_over(2, polk_draft, 30) == CommandResult {
-      exit_code: 1,
-      stdout: "(1/2) TORNADO WARNING FOR POLK\n(2/2) CO. UNTIL 9 PM. LEAVE RT 9 NORTH NOW\n",
-      stderr: """
-        fallback at character 19: CNTY is written as "CO.", not "COUNTY"
-        fallback at character 36: EVAC is written as "LEAVE", not "EVACUATE"
-        fallback at character 41: RTE is written as "RT", not "ROUTE"
-        fallback at character 47: NB is written as "NORTH", not "NORTHBOUND"
-        fallback at character 50: IMMED is written as "NOW", not "IMMEDIATELY"
-        unrecognized at character 14: POLK
-        overrun on page 2: 12 characters over the budget of 30
+  expect expand(storm_rows, polk_draft, 30, pages: 2) == CommandResult {
+    exit_code: 1,
+    stdout: "(1/2) TORNADO WARNING FOR POLK\n(2/2) CO. UNTIL 9 PM. LEAVE RT 9 NORTH NOW\n",
+    stderr: """
+      fallback at character 19: CNTY is written as "CO.", not "COUNTY"
+      fallback at character 36: EVAC is written as "LEAVE", not "EVACUATE"
+      fallback at character 41: RTE is written as "RT", not "ROUTE"
+      fallback at character 47: NB is written as "NORTH", not "NORTHBOUND"
+      fallback at character 50: IMMED is written as "NOW", not "IMMEDIATELY"
+      unrecognized at character 14: POLK
+      overrun on page 2: 12 characters over the budget of 30
 
-        """,
-    }
-  })
+      """,
+  }
 }
 
 test "an expansion that's longer than a page overruns alone" with scenarios {
-  with_tool(() => {
-    outcome = expand_over(9, "NEW SVR TSTM WRNG FOR POLK CNTY\n", 27)
-    expect outcome.exit_code == 1
-    expect outcome.stdout == "(1/3) NEW\n(2/3) SEVERE T-STORM WARNING\n(3/3) FOR POLK CO.\n"
-    expect outcome.stderr.ends_with("POLK\noverrun on page 2: 1 character over the budget of 27\n")
-  })
+  outcome = expand(storm_rows, "NEW SVR TSTM WRNG FOR POLK CNTY\n", 27, pages: 9)
+  expect outcome.exit_code == 1
+  expect outcome.stdout == "(1/3) NEW\n(2/3) SEVERE T-STORM WARNING\n(3/3) FOR POLK CO.\n"
+  expect outcome.stderr.ends_with("POLK\noverrun on page 2: 1 character over the budget of 27\n")
 }
 
 test "each page that's too long is reported, but a crawl of one line names no page" with scenarios {
-  with_tool(() => {
-    expect expand_over(3, "Shelter in place", 10) == CommandResult {
-      exit_code: 1,
-      stdout: "(1/3) Shelter\n(2/3) in\n(3/3) place\n",
-      stderr: """
-        overrun on page 1: 3 characters over the budget of 10
-        overrun on page 3: 1 character over the budget of 10
+  expect expand(storm_rows, "Shelter in place", 10, pages: 3) == CommandResult {
+    exit_code: 1,
+    stdout: "(1/3) Shelter\n(2/3) in\n(3/3) place\n",
+    stderr: """
+      overrun on page 1: 3 characters over the budget of 10
+      overrun on page 3: 1 character over the budget of 10
 
-        """,
-    }
+      """,
+  }
 
-    expect expand_over(1, "Shelter in place", 10) == expand("Shelter in place", 10)
-    expect expand_over(3, "Exit 9 closed", 10) == expand("Exit 9 closed", 10)
-  })
+  expect expand(storm_rows, "Shelter in place", 10, pages: 1)
+    == expand(desk_rows, "Shelter in place", 10)
+  expect expand(storm_rows, "Exit 9 closed", 10, pages: 3) == expand(desk_rows, "Exit 9 closed", 10)
 }
 
 test "a page doesn't part NOT from the order that it reverses" with scenarios {
-  with_tool(() => {
-    typed = "RESIDENTS SHOULD NOT EVAC AT THIS TIME\n"
-    expect expand_over(2, typed, 31)
-      == CommandResult { stdout: "(1/2) RESIDENTS SHOULD\n(2/2) NOT EVACUATE AT THIS TIME\n" }
-    expect expand_over(2, typed, 27) == CommandResult {
-      exit_code: 1,
-      stdout: "(1/2) RESIDENTS SHOULD\n(2/2) NOT LEAVE AT THIS TIME\n",
-      stderr: """
-        fallback at character 22: EVAC is written as "LEAVE", not "EVACUATE"
-        overrun on page 2: 1 character over the budget of 27
+  typed = "RESIDENTS SHOULD NOT EVAC AT THIS TIME\n"
+  expect expand(storm_rows, typed, 31, pages: 2)
+    == CommandResult { stdout: "(1/2) RESIDENTS SHOULD\n(2/2) NOT EVACUATE AT THIS TIME\n" }
+  expect expand(storm_rows, typed, 27, pages: 2) == CommandResult {
+    exit_code: 1,
+    stdout: "(1/2) RESIDENTS SHOULD\n(2/2) NOT LEAVE AT THIS TIME\n",
+    stderr: """
+      fallback at character 22: EVAC is written as "LEAVE", not "EVACUATE"
+      overrun on page 2: 1 character over the budget of 27
 
-        """,
-    }
-  })
+      """,
+  }
 }
 
 test "a page may end with KNOT or a sentence's NO, but not with don’t or never" with scenarios {
-  with_tool(() => {
-    typed = "Boaters, don’t go out. Expect 40 KNOT gusts. Say NO. You can never tell.\n"
-    expect expand_over(9, typed, 22) == CommandResult {
-      stdout: """
-        (1/6) Boaters,
-        (2/6) don’t go out.
-        (3/6) Expect 40 KNOT
-        (4/6) gusts. Say NO.
-        (5/6) You can
-        (6/6) never tell.
+  typed = "Boaters, don’t go out. Expect 40 KNOT gusts. Say NO. You can never tell.\n"
+  expect expand(storm_rows, typed, 22, pages: 9) == CommandResult {
+    stdout: """
+      (1/6) Boaters,
+      (2/6) don’t go out.
+      (3/6) Expect 40 KNOT
+      (4/6) gusts. Say NO.
+      (5/6) You can
+      (6/6) never tell.
 
-        """,
-      stderr: "unrecognized at character 34: KNOT\n",
-    }
-  })
+      """,
+    stderr: "unrecognized at character 34: KNOT\n",
+  }
 }
 
 test "a page doesn't split a fraction or a phone number" with scenarios {
-  with_tool(() => {
-    expect expand_over(2, "HAIL UP TO 1 1/2 INCHES\n", 21)
-      == CommandResult { stdout: "(1/2) HAIL UP\n(2/2) TO 1 1/2 INCHES\n" }
-    expect expand_over(2, "FOR HELP, CALL 515 555 1234\n", 26)
-      == CommandResult { stdout: "(1/2) FOR HELP,\n(2/2) CALL 515 555 1234\n" }
-  })
+  expect expand(storm_rows, "HAIL UP TO 1 1/2 INCHES\n", 21, pages: 2)
+    == CommandResult { stdout: "(1/2) HAIL UP\n(2/2) TO 1 1/2 INCHES\n" }
+  expect expand(storm_rows, "FOR HELP, CALL 515 555 1234\n", 26, pages: 2)
+    == CommandResult { stdout: "(1/2) FOR HELP,\n(2/2) CALL 515 555 1234\n" }
 }
 
 test "the number of pages is from 1 to 9" with scenarios {
-  with_tool(() => {
+  with_desk_files(() => {
     pages = each("10", "0", "-1", "2.5", "x")
     outcome = run_command("-t desk.csv -b 80 --pages {pages} draft.txt")
     expect outcome.exit_code == 2 and outcome.stdout == "" and outcome.stderr.contains("pages")
   })
 }
 
-const period_rows: List<Str> = [
-  "TOR WRNG,TORNADO WARNING,TORNADO WARNING",
-  "EVAC,EVACUATE,LEAVE",
-  "IMMED,IMMEDIATELY,NOW",
-  "RTE,ROUTE,RT",
-  "CNTY,COUNTY,CO.",
-  "PM,P.M.,PM",
-  "U.S.,U.S.,U.S.",
+const period_rows: List<Row> = [
+  Row("TOR WRNG", "TORNADO WARNING", "TORNADO WARNING"),
+  Row("EVAC", "EVACUATE", "LEAVE"),
+  Row("IMMED", "IMMEDIATELY", "NOW"),
+  Row("RTE", "ROUTE", "RT"),
+  Row("CNTY", "COUNTY", "CO."),
+  Row("PM", "P.M.", "PM"),
+  Row("U.S.", "U.S.", "U.S."),
 ]
 
 test "a form and its sentence share a period, but the report quotes the table" with scenarios {
-  with_tool(() => {
-    expect expand_with(period_rows, "TOR WRNG FOR POLK CNTY.\n", 30) == CommandResult {
-      stdout: "TORNADO WARNING FOR POLK CO.\n",
-      stderr: """
-        fallback at character 19: CNTY is written as "CO.", not "COUNTY"
-        unrecognized at character 14: POLK
+  expect expand(period_rows, "TOR WRNG FOR POLK CNTY.\n", 30) == CommandResult {
+    stdout: "TORNADO WARNING FOR POLK CO.\n",
+    stderr: """
+      fallback at character 19: CNTY is written as "CO.", not "COUNTY"
+      unrecognized at character 14: POLK
 
-        """,
-    }
-  })
+      """,
+  }
 }
 
 test "a full form shares its period too, and positions are still the draft's" with scenarios {
-  with_tool(() => {
-    typed = "EVAC POLK CNTY. BY 9 PM. BRDG OUT UNTIL 11 PM\n"
-    expect expand_with(period_rows, typed, 80) == CommandResult {
-      stdout: "EVACUATE POLK COUNTY. BY 9 P.M. BRDG OUT UNTIL 11 P.M.\n",
-      stderr: "unrecognized at character 6: POLK\nunrecognized at character 26: BRDG\n",
-    }
-  })
+  typed = "EVAC POLK CNTY. BY 9 PM. BRDG OUT UNTIL 11 PM\n"
+  expect expand(period_rows, typed, 80) == CommandResult {
+    stdout: "EVACUATE POLK COUNTY. BY 9 P.M. BRDG OUT UNTIL 11 P.M.\n",
+    stderr: "unrecognized at character 6: POLK\nunrecognized at character 26: BRDG\n",
+  }
 }
 
 test "every period that was typed outside an abbreviation airs" with scenarios {
-  with_tool(() => {
-    expect expand_with(period_rows, "TOR WRNG UNTIL 9 PM...EVAC IMMED\n", 80)
-      == CommandResult { stdout: "TORNADO WARNING UNTIL 9 P.M...EVACUATE IMMEDIATELY\n" }
-    expect expand_with(period_rows, "EVAC.. GO BY 8 PM, NOT 9 PM! WAIT.. (10 PM). 11 PM .\n", 80)
-      == CommandResult {
-        stdout: "EVACUATE.. GO BY 8 P.M., NOT 9 P.M.! WAIT.. (10 P.M.). 11 P.M. .\n",
-      }
+  expect expand(period_rows, "TOR WRNG UNTIL 9 PM...EVAC IMMED\n", 80)
+    == CommandResult { stdout: "TORNADO WARNING UNTIL 9 P.M...EVACUATE IMMEDIATELY\n" }
+  expect expand(period_rows, "EVAC.. GO BY 8 PM, NOT 9 PM! WAIT.. (10 PM). 11 PM .\n", 80)
+    == CommandResult {
+      stdout: "EVACUATE.. GO BY 8 P.M., NOT 9 P.M.! WAIT.. (10 P.M.). 11 P.M. .\n",
+    }
 
-    expect expand_with(period_rows, "U.S. RTE 9 IS CLOSED. STAY IN THE U.S..\n", 80)
-      == CommandResult { stdout: "U.S. ROUTE 9 IS CLOSED. STAY IN THE U.S.\n" }
-  })
+  expect expand(period_rows, "U.S. RTE 9 IS CLOSED. STAY IN THE U.S..\n", 80)
+    == CommandResult { stdout: "U.S. ROUTE 9 IS CLOSED. STAY IN THE U.S.\n" }
 }
 
 test "a form that's only a period is refused, and so can't double the draft's" with scenarios {
-  with_tool(() => {
-    expect expand_with(["#,NO.,NO.", each("*,DOT,.", "*,DOT, . ")], "#*.\n", 80)
-      == refused("bad table: line 3: the short cell is only a period")
-    expect expand_with(["#,NO.,NO.", each("*,.,.", "*,.,DOT")], "#*.\n", 80)
-      == refused("bad table: line 3: the full cell is only a period")
-  })
+  sign = Row("#", "NO.", "NO.")
+  expect expand([sign, Row("*", "DOT", each(".", " . "))], "#*.\n", 80)
+    == refused("bad table: line 3: the short cell is only a period")
+  expect expand([sign, Row("*", ".", each(".", "DOT"))], "#*.\n", 80)
+    == refused("bad table: line 3: the full cell is only a period")
 }
 
 test "a period that a form shares still ends a page's sentence" with scenarios {
-  with_tool(() => {
-    write_file("rows.csv", "abbreviation,full,short\n{period_rows.join("\n")}\n")
-    typed = "TOR WRNG UNTIL 9 PM. GO TO A BASEMENT IMMED\n"
-    expect run_command("--table rows.csv --budget 42 --pages 3", input: typed) == CommandResult {
-      stdout: "(1/2) TORNADO WARNING UNTIL 9 P.M.\n(2/2) GO TO A BASEMENT IMMEDIATELY\n",
-    }
-  })
+  typed = "TOR WRNG UNTIL 9 PM. GO TO A BASEMENT IMMED\n"
+  expect expand(period_rows, typed, 42, pages: 3) == CommandResult {
+    stdout: "(1/2) TORNADO WARNING UNTIL 9 P.M.\n(2/2) GO TO A BASEMENT IMMEDIATELY\n",
+  }
 }
 
 test "a short form that only drops the same period is a fallback only in an overrun"
     with scenarios {
-  with_tool(() => {
-    rows = ["RTE,ROUTE,RT", "JR,JR.,JR"]
-    fallback = "fallback at character 1: RTE is written as \"RT\", not \"ROUTE\"\n"
-    expect expand_with(rows, "RTE JR.", each(8, 6))
-      == CommandResult { stdout: "RT JR.\n", stderr: fallback }
-    expect expand_with(rows, "RTE JR.", 5) == CommandResult {
-      exit_code: 1,
-      stdout: "RT JR.\n",
-      stderr: fallback + """
-        fallback at character 5: JR is written as "JR", not "JR."
-        overrun: 1 character over the budget of 5
+  rows = [Row("RTE", "ROUTE", "RT"), Row("JR", "JR.", "JR")]
+  fallback = "fallback at character 1: RTE is written as \"RT\", not \"ROUTE\"\n"
+  expect expand(rows, "RTE JR.", each(8, 6))
+    == CommandResult { stdout: "RT JR.\n", stderr: fallback }
+  expect expand(rows, "RTE JR.", 5) == CommandResult {
+    exit_code: 1,
+    stdout: "RT JR.\n",
+    stderr: fallback + """
+      fallback at character 5: JR is written as "JR", not "JR."
+      overrun: 1 character over the budget of 5
 
-        """,
-    }
-  })
+      """,
+  }
 }
 
 test "an expansion is doubtful by its form in the table, and not by what's left of it"
     with scenarios {
-  with_tool(() => {
-    rows = ["JR,JR.,JR.", "U.S.,U.S.,U.S."]
-    expect expand_with(rows, "non-U.S.. ex-JR.", 80) == CommandResult {
-      stdout: "non-U.S. ex-JR.\n",
-      stderr: "doubtful at character 14: JR is written as \"JR.\", but is joined to another word\n",
-    }
-  })
+  rows = [Row("JR", "JR.", "JR."), Row("U.S.", "U.S.", "U.S.")]
+  expect expand(rows, "non-U.S.. ex-JR.", 80) == CommandResult {
+    stdout: "non-U.S. ex-JR.\n",
+    stderr: "doubtful at character 14: JR is written as \"JR.\", but is joined to another word\n",
+  }
 }
 
 // The budget is drawn near the crawl's own length, since that's where the choice of forms matters.
 type Squeeze = Int where -2 <= it <= 12
 
 fn compare_with_model(drawn: [Row], typed: Str, squeeze: Squeeze) {
-  var rows = List<Row>(), csv_text = "abbreviation,full,short\n"
+  var rows = List<Row>()
   for row in drawn {
     abbreviation = model.joined(row.abbreviation)
     if rows.any(earlier => model.joined(earlier.abbreviation) == abbreviation) { continue }
     rows.push(row)
-    csv_text.add("{row.abbreviation},{row.full},{row.short}\n")
   }
 
   unlimited = model.expected(typed, rows, Int.max_value())
   budget = max(unlimited.stdout.char_count() - squeeze, 0)
-  with_tool(() => {
-    write_file("desk.csv", csv_text)
-    expect expand(typed, budget) == model.expected(typed, rows, budget)
-  })
+  expect expand(rows, typed, budget) == model.expected(typed, rows, budget)
 }
 
 test "matches a plain model" (
@@ -611,7 +545,7 @@ test "matches a plain model" (
   parts: List<(Spelling, Separator)>,
   squeeze: Squeeze,
 ) with scenarios {
-  rows = drawn.map(row => Row { abbreviation: row.0.text, full: row.1.text, short: row.2.text })
+  rows = drawn.map(row => Row(row.0.text, row.1.text, row.2.text))
   typed = parts.map(part => "{part.0.text}{part.1.text}").join("")
   compare_with_model(rows, typed, squeeze)
 
@@ -633,9 +567,7 @@ test "matches a plain model on words in any case" (
   terms: List<Term>,
   squeeze: Squeeze,
 ) with scenarios {
-  rows = drawn.map(row => {
-    Row { abbreviation: row.0.spelled(), full: row.1.spelled(), short: row.2.spelled() }
-  })
+  rows = drawn.map(row => Row(row.0.spelled(), row.1.spelled(), row.2.spelled()))
 
   compare_with_model(rows, terms.map(term => term.spelled()).join(" "), squeeze)
 }
@@ -648,10 +580,7 @@ test "matches a plain model on every word that can be drawn" with scenarios {
     }
   }
 
-  rows = [
-    Row { abbreviation: "EVAC", full: "Él Polk's", short: "GO" },
-    Row { abbreviation: "WINDS ROAD", full: "X", short: "X" },
-  ]
+  rows = [Row("EVAC", "Él Polk's", "GO"), Row("WINDS ROAD", "X", "X")]
   compare_with_model(rows[..each(0..=2)], terms.join(" "), 0)
 }
 
@@ -661,7 +590,7 @@ test "matches a plain model on an abbreviation with every short run on each side
   glyphs = ["o", "s", "'", ".", "9"]
   runs = [copy ""] + glyphs.flat_map(first => [copy first] + glyphs.map(second => first + second))
   typed = runs.flat_map(front => runs.map(back => "{front}{abbreviation.lower_ascii()}{back}"))
-  compare_with_model([Row { abbreviation, full: "-", short: "-" }], typed.join(" "), 0)
+  compare_with_model([Row(abbreviation, "-", "-")], typed.join(" "), 0)
 }
 
 // Drawn drafts seldom have a compound on both sides of an entry, so this tries each kind of side.
@@ -673,32 +602,26 @@ test "matches a plain model on every short compound" with scenarios {
     for back in sides { compounds.push("{front}{before}N{after}{back}") }
   }
 
-  rows = [
-    Row { abbreviation: "N", full: "NORTH", short: "N" },
-    Row { abbreviation: "SB", full: "SB", short: "SOUTH" },
-    Row { abbreviation: "ST É", full: "SAINT É", short: "S. É" },
-  ]
+  rows = [Row("N", "NORTH", "N"), Row("SB", "SB", "SOUTH"), Row("ST É", "SAINT É", "S. É")]
   compare_with_model(rows, compounds.join(" "), each(0, 12))
 }
 
 const token_rows: List<Row> = [
-  Row { abbreviation: "EVAC", full: "EVACUATE", short: "GO!" },
-  Row { abbreviation: "RTE", full: "ROUTE", short: "RT" },
-  Row { abbreviation: "HR", full: "HOUR", short: "60 MIN" },
-  Row { abbreviation: "FF WRNG", full: "FLASH FLOOD", short: "É FLOOD" },
-  Row { abbreviation: "ST.", full: "SAINT", short: "ST." },
-  Row { abbreviation: "#", full: "NO", short: "N." },
+  Row("EVAC", "EVACUATE", "GO!"),
+  Row("RTE", "ROUTE", "RT"),
+  Row("HR", "HOUR", "60 MIN"),
+  Row("FF WRNG", "FLASH FLOOD", "É FLOOD"),
+  Row("ST.", "SAINT", "ST."),
+  Row("#", "NO", "N."),
 ]
 
 // The model tries every choice of forms and breaks, so the drafts are short. Each is run at every
 // budget from less than a label up to the one where it fits one line.
 fn compare_pages_with_model(rows: [Row], words: [Str], max_pages: Int) {
   typed = words.join(" ")
-  lines = rows.map(row => "{row.abbreviation},{row.full},{row.short}").join("\n")
-  write_file("tokens.csv", "abbreviation,full,short\n{lines}")
   for budget in 5..100 {
     expected = model.expected(typed, rows, budget, max_pages)
-    outcome = run_command("-t tokens.csv -b {budget} --pages {max_pages}", input: typed)
+    outcome = expand(rows, typed, budget, pages: max_pages)
     expect (typed, budget, outcome) == (typed, budget, expected)
     if expected.exit_code == 0 and expected.stdout.lines().size == 1 { return }
   }
@@ -708,42 +631,38 @@ type Tokens = List<Token> where 1 <= it.size <= 6
 
 test "matches a plain model over several pages" (tokens: Tokens, max_pages: PageCount)
     with scenarios {
-  with_tool(() => compare_pages_with_model(token_rows, tokens.map(token => token.text), max_pages))
+  compare_pages_with_model(token_rows, tokens.map(token => token.text), max_pages)
 }
 
 // Drawn drafts are mostly too short to need a third page.
 test "matches a plain model on drafts of many pages" with scenarios {
   var rng = random.new(each(0..8))
-  with_tool(() => {
-    for max_pages in [2, 3, 4, 9] {
-      tokens = List.filled_by(10, _ => Token.all[rng.below(Token.all.size)])
-      compare_pages_with_model(token_rows, tokens.map(token => token.text), max_pages)
-    }
-  })
+  for max_pages in [2, 3, 4, 9] {
+    tokens = List.filled_by(10, _ => Token.all[rng.below(Token.all.size)])
+    compare_pages_with_model(token_rows, tokens.map(token => token.text), max_pages)
+  }
 }
 
 // A dropped period makes the saving of these rows larger, smaller, nothing, something, or the same.
 const dotted_rows: List<Row> = [
-  Row { abbreviation: "CNTY", full: "COUNTY", short: "CO." },
-  Row { abbreviation: "PM", full: "P.M.", short: "PM" },
-  Row { abbreviation: "JR", full: "JR.", short: "JR" },
-  Row { abbreviation: "MT", full: "MTN", short: "MT." },
-  Row { abbreviation: "U.S.", full: "U.S.A.", short: "U.S." },
-  Row { abbreviation: "#", full: "NO..", short: ".." },
-  Row { abbreviation: ".5", full: "0.5", short: ".5" },
+  Row("CNTY", "COUNTY", "CO."),
+  Row("PM", "P.M.", "PM"),
+  Row("JR", "JR.", "JR"),
+  Row("MT", "MTN", "MT."),
+  Row("U.S.", "U.S.A.", "U.S."),
+  Row("#", "NO..", ".."),
+  Row(".5", "0.5", ".5"),
 ]
 
 test "matches a plain model on forms that end in a period" with scenarios {
   var rng = random.new(each(0..8))
   endings = ["", ".", ".", ".", "..", "!", ".5"]
-  with_tool(() => {
-    for max_pages in [1, 2, 3, 9] {
-      words = List.filled_by(6, _ => {
-        row = dotted_rows[rng.below(dotted_rows.size)]
-        "{row.abbreviation}{endings[rng.below(endings.size)]}"
-      })
+  for max_pages in [1, 2, 3, 9] {
+    words = List.filled_by(6, _ => {
+      row = dotted_rows[rng.below(dotted_rows.size)]
+      "{row.abbreviation}{endings[rng.below(endings.size)]}"
+    })
 
-      compare_pages_with_model(dotted_rows, words.map(word => word[..]), max_pages)
-    }
-  })
+    compare_pages_with_model(dotted_rows, words.map(word => word[..]), max_pages)
+  }
 }

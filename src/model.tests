@@ -97,6 +97,10 @@ pub table Token | text: Str {
 
 pub data Row { abbreviation: Text, full: Text, short: Text }
 
+pub fn Row.new(abbreviation: Str, full: Str, short: Str) -> Row {
+  Row { abbreviation, full, short }
+}
+
 // The row that's expanded, and the index of its first character in the draft.
 type Use { at: Int, row: Row }
 
