@@ -322,7 +322,7 @@ fn words_of(chars: [Char]) -> List<(Int, Text)> {
   found
 }
 
-const common_words: Str = embed "plain_words.txt"
+const common_words: Str = embed "../plain_words.txt"
 
 fn without_possessive(word: Str) -> Text {
   chars = unicode.upper(word).char_list().map(char => if char == '’' { Char('\'') } else { char })
