@@ -27,6 +27,15 @@ test "the draft comes from a file or from standard input" with scenarios {
   expect expand(desk_rows, "", 0) == refused("the draft is empty")
 }
 
+test "the table may come from a spreadsheet" with scenarios {
+  saved = "\u{feff}Short,Notes, Abbreviation ,FULL\r\n,,,\r\n"
+    + "DC,capital,DC,\"WASHINGTON, DC\"\r\nRT ,,RTE, ROUTE\r\n"
+  with_tool([("table.csv", saved), ("draft.txt", "RTE 9 TO DC\r\n")], () => {
+    expect run_command("-t table.csv -b 80 draft.txt")
+      == CommandResult { stdout: "ROUTE 9 TO WASHINGTON, DC\n" }
+  })
+}
+
 test "bad input puts nothing on air" with scenarios {
   with_desk_files(() => {
     write_file("twice.csv", csv_of(desk_rows + [Row("RTE", "RATE", "RT")]))

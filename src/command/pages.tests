@@ -49,6 +49,18 @@ test "a page ends with its sentence, if the rest still fits" with scenarios {
   expect expand(storm_rows, typed, each(33, 34), pages: 3).exit_code == 0
 }
 
+test "a crawl with no break overruns as one line, even with pages to spare" with scenarios {
+  expect expand([Row("RTE", "ROUTE", "RT")], "RTE 9 CLOSED\n", 10, pages: 3) == CommandResult {
+    exit_code: 1,
+    stdout: "RT 9 CLOSED\n",
+    stderr: """
+      fallback at character 1: RTE is written as "RT", not "ROUTE"
+      overrun: 1 character over the budget of 10
+
+      """,
+  }
+}
+
 test "a page doesn't part NOT from the order that it reverses" with scenarios {
   typed = "RESIDENTS SHOULD NOT EVAC AT THIS TIME\n"
   expect expand(storm_rows, typed, 31, pages: 2)

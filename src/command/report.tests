@@ -14,6 +14,26 @@ test "every fallback is listed, with its place in the draft" with scenarios {
   }
 }
 
+test "a short form that's longer is a fallback only in an overrun" with scenarios {
+  rows = [Row("EVAC", "EVACUATE", "LEAVE"), Row("CYN", "CAÑÓN", "CAÑ"), Row("HR", "HOUR", "60 MIN")]
+  expect expand(rows, "EVAC CYN 1 HR\n", 19) == CommandResult {
+    stdout: "EVACUATE CAÑ 1 HOUR\n",
+    stderr: "fallback at character 6: CYN is written as \"CAÑ\", not \"CAÑÓN\"\n",
+  }
+
+  expect expand(rows, "EVAC CYN 1 HR\n", 15) == CommandResult {
+    exit_code: 1,
+    stdout: "LEAVE CAÑ 1 60 MIN\n",
+    stderr: """
+      fallback at character 1: EVAC is written as "LEAVE", not "EVACUATE"
+      fallback at character 6: CYN is written as "CAÑ", not "CAÑÓN"
+      fallback at character 12: HR is written as "60 MIN", not "HOUR"
+      overrun: 3 characters over the budget of 15
+
+      """,
+  }
+}
+
 test "half of a compound is expanded, but is reported as doubtful" with scenarios {
   expect expand(road_rows, "SHELTER N/A ON RTE-9 NB/SB\n", 80) == CommandResult {
     stdout: "SHELTER NORTH/A ON ROUTE-9 NORTHBOUND/SOUTHBOUND\n",
@@ -62,6 +82,14 @@ test "unrecognized shorthand is listed, and airs as it was typed" with scenarios
 
       """,
   }
+}
+
+test "a row for S doesn't get a possessive listed" with scenarios {
+  expect expand([Row("S", "SOUTH", "S")], "Brdg at Boone's farm is out, use Hwy 9 S\n", 80)
+    == CommandResult {
+      stdout: "Brdg at Boone's farm is out, use Hwy 9 SOUTH\n",
+      stderr: "unrecognized at character 1: Brdg\nunrecognized at character 34: Hwy\n",
+    }
 }
 
 test "a number from an abbreviation isn't shorthand when it's run into a word" with scenarios {
