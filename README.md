@@ -136,9 +136,9 @@ These are proved for every draft, table, budget and number of pages that the com
   - 3 means that writing the crawl failed, and a failed write always gives 3.
   - 4 means that every page fits, but a line of the report couldn't be written.
   - `--help` and a bad command line write no crawl. Their codes come from Stet's library, and aren't covered here.
-- **No crash** comes from an index, a slice or an overflow in the program's own code.
+- **No crash.** The program never panics, in its own code or in the libraries that it calls.
 
-The proofs rely on the claims of Stet's libraries. They don't rule out a crash inside one, or running out of memory, and they don't show that a run ends. The guess at shorthand stops the program on purpose, after the crawl is written, if its search of the table's words would take over four gigabytes or gives a place that's no character's edge.
+The proofs rely on the claims of Stet's libraries. They don't rule out running out of memory, and they don't show that a run ends.
 
 Only tested:
 

@@ -2,7 +2,7 @@
 //
 // Writes the text for air to standard output, and what the desk should know to standard error.
 must be proved
-must only panic explicitly
+must not panic
 
 import cli
 import io

@@ -12,10 +12,21 @@ const common_words: Str = embed "plain_words.txt"
 // These may follow a number with no space, as in 9PM.
 const time_endings: List<Text> = ["AM", "PM", "A.M", "P.M"]
 
-// Both sets are in capitals. `plain` has the common words and the words of the full forms, and
-// `abbreviated` has the words of the abbreviations. `searcher` finds those of them that are neither
-// plain nor numbers.
-type Vocabulary { plain: Set<Text>, abbreviated: Set<Text>, searcher: Searcher }
+// All these words are in capitals. `plain` has the common words and the words of the full forms,
+// and `abbreviated` has the words of the abbreviations. `finder` looks for those of them that are
+// neither plain nor numbers.
+type Vocabulary { plain: Set<Text>, abbreviated: Set<Text>, finder: Finder }
+
+// Finds some words inside another. A search can't be built if it would take over four gigabytes,
+// and this one may be larger than that of the abbreviations, since capitals can take more bytes.
+// The words are then tried one by one, which is slow but gives the same answers.
+type Finder = all_at_once(Searcher) | one_by_one(List<Text>)
+
+fn Finder.new(take sought: List<Text>) -> Finder {
+  searcher = multi_search.compile(sought.map(key => key.bytes), :overlapping, ignore_case: false)
+    else return :one_by_one(sought)
+  :all_at_once(searcher)
+}
 
 fn Vocabulary.new(entries: [Entry]) -> Vocabulary {
   var plain = Set.of(in_capitals(common_words)), abbreviated = Set<Text>()
@@ -25,9 +36,7 @@ fn Vocabulary.new(entries: [Entry]) -> Vocabulary {
   }
 
   sought = abbreviated.keys().filter(key => not plain.has(key) and not is_number(key))
-  searcher = multi_search.compile(sought.map(key => key.bytes), :overlapping, ignore_case: false)
-    else panic("the abbreviations fit in a search, so their words do too")
-  Vocabulary { plain, abbreviated, searcher }
+  Vocabulary { plain, abbreviated, finder: Finder(sought) }
 }
 
 fn in_capitals(text: Str) -> List<Text> { words.split(text).map(word => capitalized(word.text)) }
@@ -54,25 +63,32 @@ fn Vocabulary.is_shorthand(self, word: Str) -> Bool {
     return false
   }
 
-  is_all_capitals(word) or has_no_vowel(key) or @hides_abbreviation(key)
+  is_all_capitals(word) or has_no_vowel(key) or @finder.finds_in(key)
 }
 
-// Whether an abbreviation is run into something else, as in now.EVAC, Rte9 and RTEs. The word is
+// Whether one of the words is run into something else, as in now.EVAC, Rte9 and RTEs. The key is
 // searched whole, since an abbreviation may have marks and digits of its own.
-fn Vocabulary.hides_abbreviation(self, key: Str) -> Bool {
+fn Finder.finds_in(self, key: Str) -> Bool {
   var is_found = false
-  @searcher.each_end(key, (end, index) => {
-    is_found = is_found or is_set_apart(key, end - @searcher.needle_size(index), end)
-  })
+  match self {
+    :all_at_once(searcher) => searcher.each_end(key, (end, index) => {
+      is_found = is_found or is_set_apart(key, end - searcher.needle_size(index), end)
+    })
+    :one_by_one(sought) => for start in 0..key.size {
+      is_found = is_found or sought.any(word => {
+        key.bytes[start..].starts_with(word) and is_set_apart(key, start, start + word.size)
+      })
+    }
+  }
 
   is_found
 }
 
-// Whether `key[start..end]` has an edge on each side, with a plural S allowed after it.
+// Whether `key[start..end]` has an edge on each side, with a plural S allowed after it. There's no
+// edge inside a character.
 fn is_set_apart(key: Str, start: Int, end: Int) -> Bool {
-  var before = key.slice(0, start) else panic("a match starts at a character")
-  var after = key.slice(end, key.size) else panic("a match ends at a character")
-  after = after.trim_prefix("S")
+  if not (key.is_boundary(start) and key.is_boundary(end)) { return false }
+  var before = key[..start], after = key[end..].trim_prefix("S")
   is_edge(before.next_back()) and is_edge(after.next_char())
 }
 

@@ -70,6 +70,22 @@ test "an abbreviation is noticed even where it overlaps one that isn't set apart
   expect not vocabulary.is_shorthand("oe9e9eo")
 }
 
+test "words that are too large for one search are found just the same" {
+  sought: List<Text> = ["E", "É9", "E9E", "E.É", "ES"]
+  expect Finder(sought) is :all_at_once(_)
+  expect Finder.one_by_one(sought).finds_in("O.É9S")
+
+  glyphs = ["", "E", "É", "S", "9", "."]
+  var keys: List<Text> = [""]
+  for _ in 0..5 {
+    keys = keys.flat_map(key => glyphs.map(glyph => key + glyph))
+  }
+
+  from = each(0..sought.size)
+  (quick, slow) = (Finder(sought[from..]), Finder.one_by_one(sought[from..]))
+  expect keys.first_where(key => quick.finds_in(key) != slow.finds_in(key)) is none
+}
+
 test "no number, ordinal or time in an abbreviation gets another word listed" {
   number = each("9", "101", "٣", "5TH", "9PM")
   vocabulary = Vocabulary([Entry { abbreviation: "RTE {number}", full: "-", short: "-" }])
