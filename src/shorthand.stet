@@ -141,12 +141,8 @@ pub fn unrecognized(draft: Str, entries: [Entry], hits: [Hit]) -> List<Word> {
   claim words.are_apart(result) and every word in result { draft.is_boundary(word.start) }
 
   vocabulary = Vocabulary(entries)
-  var found = List<Word>(), next_hit = 0
+  var found = List<Word>(), passed = 0
   drafted = words.split(draft)
-  prove every later in 0..hits.size {
-    every earlier in 0..later { hits[earlier].end <= hits[later].start }
-  }
-
   for index, word in drafted {
     invariant found == left_over(drafted[..index], vocabulary, hits)
     invariant words.are_apart(found) and every listed in found { draft.is_boundary(listed.start) }
@@ -154,19 +150,9 @@ pub fn unrecognized(draft: Str, entries: [Entry], hits: [Hit]) -> List<Word> {
       last.start + last.text.size < drafted[index].start
     }
 
-    invariant 0 <= next_hit <= hits.size
-    invariant every passed in 0..next_hit {
-      index > 0 and hits[passed].end <= drafted[index - 1].start
-    }
+    invariant if index < drafted.size { search.have_ended(hits, passed, drafted[index].start) }
 
-    while next_hit < hits.size and hits[next_hit].end <= word.start {
-      invariant every passed in 0..next_hit { hits[passed].end <= word.start }
-
-      next_hit += 1
-    }
-
-    was_expanded = next_hit < hits.size and hits[next_hit].start <= word.start
-    prove was_expanded == is_in_a_hit(hits, word.start)
+    was_expanded = search.is_matched_in_turn(draft, hits, edit passed, word.start)
     if not was_expanded and vocabulary.is_shorthand(word.text) { found.push(word) }
   }
 
