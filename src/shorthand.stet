@@ -12,9 +12,9 @@ const common_words: Str = embed "plain_words.txt"
 // These may follow a number with no space, as in 9PM.
 const time_endings: List<Text> = ["AM", "PM", "A.M", "P.M"]
 
-// All these words are in capitals. `plain` has the common words and the words of the full forms,
-// and `abbreviated` has the words of the abbreviations. `finder` looks for those of them that are
-// neither plain nor numbers.
+// Each word is kept as its key. `plain` has the common words and the words of the full forms, and
+// `abbreviated` has the words of the abbreviations. `finder` looks for those of them that aren't
+// plain, and aren't numbers, ordinals or times.
 type Vocabulary { plain: Set<Text>, abbreviated: Set<Text>, finder: Finder }
 
 // Finds some words inside another. A search can't be built if it would take over four gigabytes,
@@ -29,21 +29,22 @@ fn Finder.new(take sought: List<Text>) -> Finder {
 }
 
 fn Vocabulary.new(entries: [Entry]) -> Vocabulary {
-  var plain = Set.of(in_capitals(common_words)), abbreviated = Set<Text>()
+  var plain = Set.of(keys_of_words(common_words)), abbreviated = Set<Text>()
   for entry in entries {
-    plain.extend(in_capitals(entry.full))
-    abbreviated.extend(in_capitals(entry.abbreviation))
+    plain.extend(keys_of_words(entry.full))
+    abbreviated.extend(keys_of_words(entry.abbreviation))
   }
 
-  sought = abbreviated.keys().filter(key => not plain.has(key) and not is_number(key))
+  sought =
+    abbreviated.keys().filter(key => not plain.has(key) and not is_number_ordinal_or_time(key))
   Vocabulary { plain, abbreviated, finder: Finder(sought) }
 }
 
-fn in_capitals(text: Str) -> List<Text> { words.split(text).map(word => capitalized(word.text)) }
+fn keys_of_words(text: Str) -> List<Text> { words.split(text).map(word => key_of(word.text)) }
 
-// The spelling by which a word is looked up: in capitals, and without invisible characters or a
-// possessive's 'S.
-fn capitalized(word: Str) -> Text {
+// The spelling by which a word is looked up: in capitals, with straight apostrophes, and without
+// invisible characters or a possessive's 'S.
+fn key_of(word: Str) -> Text {
   var spelling = ""
   for char in word.chars {
     if words.is_invisible(char) { continue }
@@ -54,8 +55,8 @@ fn capitalized(word: Str) -> Text {
 }
 
 fn Vocabulary.is_shorthand(self, word: Str) -> Bool {
-  key = capitalized(word)
-  if is_number(key) or @plain.has(key) { return false }
+  key = key_of(word)
+  if is_number_ordinal_or_time(key) or @plain.has(key) { return false }
   if @abbreviated.has(key) { return true }
 
   // A shorter stem would pass INS or ORS as a plural.
@@ -100,7 +101,7 @@ fn is_edge(beside: Char?) -> Bool {
 
 fn letter_count(word: Str) -> Int { word.char_list().count(unicode.is_letter) }
 
-fn is_number(key: Str) -> Bool {
+fn is_number_ordinal_or_time(key: Str) -> Bool {
   size = key.skip(0, ascii_set("0123456789."))
   ending = key[size..]
   not key.chars.any(unicode.is_letter)

@@ -348,7 +348,9 @@ fn has_abbreviated_part(chars: [Char], rows: [Row]) -> Bool {
 
       for spelling in [text_of(part), copy text_of(part).trim_suffix("S")] {
         is_abbreviated = rows.any(row => has_word(row.abbreviation, spelling))
-        if is_abbreviated and not is_plain(spelling, rows) and not is_number(spelling.char_list()) {
+        if is_abbreviated
+            and not is_plain(spelling, rows)
+            and not is_number_ordinal_or_time(spelling.char_list()) {
           return true
         }
       }
@@ -358,7 +360,7 @@ fn has_abbreviated_part(chars: [Char], rows: [Row]) -> Bool {
   false
 }
 
-fn is_number(chars: [Char]) -> Bool {
+fn is_number_ordinal_or_time(chars: [Char]) -> Bool {
   first_letter = chars.find_where(is_letter) else return true
   (number, ending) = (chars[..first_letter], text_of(chars[first_letter..]))
   first_letter > 0
@@ -376,7 +378,7 @@ fn is_ordinal(number: Str, ending: Str) -> Bool {
 fn is_shorthand(word: Str, rows: [Row]) -> Bool {
   spelling = without_possessive(word)
   chars = spelling.char_list()
-  if is_number(chars) or is_plain(spelling, rows) { return false }
+  if is_number_ordinal_or_time(chars) or is_plain(spelling, rows) { return false }
 
   is_plural = chars is [.., 'S']
     and chars.count(is_letter) > 3
