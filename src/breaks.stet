@@ -2,8 +2,8 @@
 part proofs/breaks
 
 import unicode
+import ./airing
 import ./compound { is_letter }
-import ./crawl
 import ./search { Hit, is_in_a_hit }
 import ./words
 
@@ -63,7 +63,7 @@ spec fn is_piece(draft: [u8], hits: [Hit], piece: Piece) -> Bool {
   piece.start <= piece.end <= draft.size
     and draft.is_boundary(piece.start)
     and draft.is_boundary(piece.end)
-    and crawl.are_hits_before(hits, piece.first_hit, piece.start)
+    and airing.are_hits_before(hits, piece.first_hit, piece.start)
     and (piece.end == draft.size or is_break(draft, hits, piece.end))
     and every at in piece.start..piece.end { not is_break(draft, hits, at) }
 }
@@ -136,7 +136,7 @@ fn follows_a_negative(draft: Str, at: Size) -> Bool {
 fn piece_between(draft: Str, hits: [Hit], start: Size, end: Size) -> Piece {
   proved require search.are_in_order(draft, hits)
   claim result.start == start and result.end == end
-  claim crawl.are_hits_before(hits, result.first_hit, start)
+  claim airing.are_hits_before(hits, result.first_hit, start)
 
   ends_sentence =
     draft.get(end - 1) is some('.' | '!' | '?') and not search.is_matched(draft, hits, end - 1)

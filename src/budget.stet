@@ -66,6 +66,20 @@ pub fn short_from(savings: [Int], cut: Int) -> List<Form> {
   })
 }
 
+// The same forms, but full up to and including the one at `last`.
+pub spec fn full_through(forms: [Form], last: Int) -> [Form] {
+  claim result.size == forms.size
+
+  range_list(0, forms.size).map(index => if index <= last { Form.full } else { forms[index] })
+}
+
+// What's still saved once the forms through `last` are full.
+pub proof fn saved_after(savings: [Int], forms: [Form], last: Int, count: Int) {
+  require forms.size == savings.size, 0 <= last < forms.size, 0 <= count <= forms.size
+  claim saved(savings, full_through(forms, last), count)
+    == saved(savings, forms, count) - saved(savings, forms, min(last + 1, count))
+}
+
 spec fn most_saved(savings: [Int], count: Int) -> Int {
   if not (0 < count <= savings.size) { return 0 }
   most_saved(savings, count - 1) + max(savings[count - 1], 0)

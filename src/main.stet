@@ -8,7 +8,7 @@ import cli
 import io
 import printf
 import system
-import ./crawl
+import ./airing
 import ./draft
 import ./glossary { Entry }
 import ./paging { PageCount }
@@ -86,7 +86,7 @@ fn run(options: Options) -> Outcome {
     fail Failure.bad_input("bad table: it's too large to search")
   }
 
-  prove crawl.are_clean_lines(drafted, hits)
+  prove airing.are_clean_lines(drafted, hits)
   fitted = paging.fit(drafted, hits, options.budget, options.pages)
 
   io.write_stdout("{fitted.lines.join("\n")}\n") catch e {
@@ -158,7 +158,7 @@ claim before paging.fit(drafted, hits, max_chars, max_pages) {
 }
 
 // No abbreviation airs as nothing, which would let the form before it double the draft's period.
-claim before paging.fit(drafted, hits, _, _) { crawl.none_vanishes(drafted, hits) }
+claim before paging.fit(drafted, hits, _, _) { airing.none_vanishes(drafted, hits) }
 
 // Nothing is written for a draft that's blank or has a control character.
 claim before io.write_stdout(_) {

@@ -1,11 +1,12 @@
 // Runs a crawl over several pages, if it doesn't fit one line.
 part proofs/paging
 
+import ./airing { aired_between }
 import ./breaks { Piece, is_break }
 import ./budget { Form }
-import ./crawl { aired_between }
 import ./draft { is_clean_line }
 import ./layout
+import ./one_line
 import ./search { Hit }
 
 // A page's number is one digit, so all labels are the same length.
@@ -80,11 +81,11 @@ spec fn are_late_and_needed(
 
   every index, form in forms {
     if form is :short {
-      crawl.has_shorter_form(draft, hits, hits[index])
+      airing.has_shorter_form(draft, hits, hits[index])
         and (every later in index..hits.size {
-          if crawl.has_shorter_form(draft, hits, hits[later]) { forms[later] is :short }
+          if airing.has_shorter_form(draft, hits, hits[later]) { forms[later] is :short }
         })
-        and not can_fit(draft, hits, crawl.full_through(forms, index), 0, pages, max_chars)
+        and not can_fit(draft, hits, budget.full_through(forms, index), 0, pages, max_chars)
     }
   }
 }
@@ -100,14 +101,14 @@ pub spec fn are_clean(lines: [Text]) -> Bool {
 pub fn fit(draft: Str, hits: [Hit], max_chars: Size, max_pages: PageCount) -> Paged {
   proved require search.are_in_order(draft, hits)
   claim result.forms.size == hits.size and 1 <= result.lines.size <= max_pages
-  claim if crawl.are_clean_lines(draft, hits) { are_clean(result.lines) }
+  claim if airing.are_clean_lines(draft, hits) { are_clean(result.lines) }
 
   // Every break is an allowed one, and nothing is lost, repeated or moved.
   claim any ends: List<Size> { are_pages(draft, hits, result.forms, ends, result.lines) }
-  claim rejoined(result.lines, result.lines.size) == crawl.aired(draft, hits, result.forms)
+  claim rejoined(result.lines, result.lines.size) == airing.aired(draft, hits, result.forms)
 
-  // A crawl is one line exactly when it fits one or can't be paged, and is then what `crawl` gives.
-  spec unpaged = crawl.fit(draft, hits, max_chars)
+  // A crawl is one line exactly when it fits one or can't be paged, as `one_line` gives it.
+  spec unpaged = one_line.fit(draft, hits, max_chars)
   claim (result.lines.size == 1)
     == (unpaged.overrun == 0
       or max_pages == 1
@@ -135,7 +136,7 @@ pub fn fit(draft: Str, hits: [Hit], max_chars: Size, max_pages: PageCount) -> Pa
     are_late_and_needed(draft, hits, result.forms, result.lines.size, max_chars)
   }
 
-  line = crawl.fit(draft, hits, max_chars)
+  line = one_line.fit(draft, hits, max_chars)
   proof one_line_is_a_page(draft, hits, line.forms, [line.text], [draft.size])
 
   // What fits one page with a label fits one line without it.
@@ -151,7 +152,7 @@ pub fn fit(draft: Str, hits: [Hit], max_chars: Size, max_pages: PageCount) -> Pa
   proof breaks.one_piece_has_no_break(draft, hits, pieces)
   if pieces.size == 1 { return Paged { lines: [line.text], forms: line.forms } }
 
-  shortest = budget.short_from(crawl.savings_of(draft, hits), 0)
+  shortest = budget.short_from(airing.savings_of(draft, hits), 0)
   starts = measure(draft, hits, shortest, pieces)
   proof shortest_forms_decide(draft, hits, shortest, pieces, starts, max_pages, max_chars)
   if layout.fewest_pages(starts, max_pages, max_chars - label_size) is some(pages) {
@@ -216,7 +217,7 @@ fn fall_back(draft: Str, hits: [Hit], pieces: [Piece], pages: Size, max_chars: S
   claim result.size == hits.size and can_fit(draft, hits, result, 0, pages, max_chars)
   claim are_late_and_needed(draft, hits, result, pages, max_chars)
 
-  savings = crawl.savings_of(draft, hits)
+  savings = airing.savings_of(draft, hits)
   var enough = 0, too_late = hits.size + 1
   while enough + 1 < too_late {
     invariant can_fit(draft, hits, forms_from(draft, hits, enough), 0, pages, max_chars)
@@ -253,7 +254,7 @@ fn measure(draft: Str, hits: [Hit], forms: [Form], pieces: [Piece]) -> List<Size
     invariant count == starts[index] and count <= text.size
 
     measured = text.size
-    crawl.add_aired(edit text, draft, hits, forms, piece.start, piece.end, piece.first_hit)
+    airing.add_aired(edit text, draft, hits, forms, piece.start, piece.end, piece.first_hit)
     text.push(' ')
     count += text[measured..].char_count()
     starts.push(count)
@@ -268,7 +269,7 @@ fn write(draft: Str, hits: [Hit], forms: [Form], pieces: [Piece], ends: [Size]) 
   proved require breaks.are_pieces(draft, hits, pieces), layout.is_layout(ends, pieces.size)
   proved require 1 < ends.size <= 9
   claim are_written(draft, hits, forms, pieces, ends, result) and result.size == ends.size
-  claim if crawl.are_clean_lines(draft, hits) { are_clean(result) }
+  claim if airing.are_clean_lines(draft, hits) { are_clean(result) }
 
   var lines = List<Text>(), from = 0
   for page, end in ends {
@@ -278,7 +279,7 @@ fn write(draft: Str, hits: [Hit], forms: [Form], pieces: [Piece], ends: [Size]) 
     proof labels_are_alike(page, ends.size)
     Piece { start, first_hit, .. } = pieces[from]
     var line = "({page + 1}/{ends.size}) "
-    crawl.add_aired(edit line, draft, hits, forms, start, pieces[end - 1].end, first_hit)
+    airing.add_aired(edit line, draft, hits, forms, start, pieces[end - 1].end, first_hit)
     lines.push(line)
     from = end
   }

@@ -6,7 +6,7 @@ spec fn forms_from(draft: [u8], hits: [Hit], cut: Int) -> [Form] {
   claim result.size == hits.size
 
   range_list(0, hits.size).map(index => {
-    if index >= cut and crawl.has_shorter_form(draft, hits, hits[index]) {
+    if index >= cut and airing.has_shorter_form(draft, hits, hits[index]) {
       Form.short
     } else {
       Form.full
@@ -19,9 +19,9 @@ spec fn is_faithful(draft: [u8], hits: [Hit], paged: Paged) -> Bool {
   require search.are_in_order(draft, hits)
 
   paged.forms.size == hits.size
-    and (if crawl.are_clean_lines(draft, hits) { are_clean(paged.lines) })
+    and (if airing.are_clean_lines(draft, hits) { are_clean(paged.lines) })
     and (any ends: List<Size> { are_pages(draft, hits, paged.forms, ends, paged.lines) })
-    and rejoined(paged.lines, paged.lines.size) == crawl.aired(draft, hits, paged.forms)
+    and rejoined(paged.lines, paged.lines.size) == airing.aired(draft, hits, paged.forms)
 }
 
 // Whether `starts` has the lengths of the first `count` pieces, as `layout` takes them.
@@ -89,7 +89,7 @@ proof fn page_length(
 
   if to == from + 1 { return }
   page_length(draft, hits, forms, pieces, starts, from, to - 1)
-  crawl.cut_stretch(draft, hits, forms, pieces[from].start, pieces[to - 2].end, pieces[to - 1].end)
+  airing.cut_stretch(draft, hits, forms, pieces[from].start, pieces[to - 2].end, pieces[to - 1].end)
 }
 
 // Links the numbers that `layout` works on to the draft and its breaks.
@@ -151,7 +151,7 @@ proof fn shorter_still_fits(
   max_chars: Int,
 ) {
   require search.are_in_order(draft, hits),
-    crawl.are_no_longer(draft, hits, shorter, longer),
+    airing.are_no_longer(draft, hits, shorter, longer),
     start >= 0
   decreases pages
   claim if can_fit(draft, hits, longer, start, pages, max_chars) {
@@ -166,7 +166,7 @@ proof fn shorter_still_fits(
         can_fit(draft, hits, shorter, end + 1, pages - 1, max_chars)
       }
   } by {
-    crawl.shorter_forms_air_less(draft, hits, shorter, longer, start, end, hits.size)
+    airing.shorter_forms_air_less(draft, hits, shorter, longer, start, end, hits.size)
     shorter_still_fits(draft, hits, longer, shorter, end + 1, pages - 1, max_chars)
   }
 }
@@ -211,13 +211,13 @@ proof fn last_cut_is_needed(draft: [u8], hits: [Hit], cut: Int, pages: Int, max_
   forms = forms_from(draft, hits, cut)
   prove every index in 0..hits.size {
     if index >= cut {
-      not can_fit(draft, hits, crawl.full_through(forms, index), 0, pages, max_chars)
+      not can_fit(draft, hits, budget.full_through(forms, index), 0, pages, max_chars)
     }
   } by {
     shorter_still_fits(
       draft,
       hits,
-      crawl.full_through(forms, index),
+      budget.full_through(forms, index),
       forms_from(draft, hits, cut + 1),
       0,
       pages,
@@ -228,11 +228,11 @@ proof fn last_cut_is_needed(draft: [u8], hits: [Hit], cut: Int, pages: Int, max_
 
 proof fn one_line_is_a_page(draft: [u8], hits: [Hit], forms: [Form], lines: [Text], ends: [Size]) {
   require search.are_in_order(draft, hits), forms.size == hits.size, ends == [draft.size]
-  require lines.size == 1, lines[0].bytes == crawl.aired(draft, hits, forms)
+  require lines.size == 1, lines[0].bytes == airing.aired(draft, hits, forms)
   claim are_pages(draft, hits, forms, ends, lines)
-  claim rejoined(lines, 1) == crawl.aired(draft, hits, forms)
+  claim rejoined(lines, 1) == airing.aired(draft, hits, forms)
 
-  crawl.whole_draft(draft, hits, forms)
+  airing.whole_draft(draft, hits, forms)
 }
 
 proof fn lines_fit(
@@ -276,7 +276,7 @@ proof fn lines_are_pages(
     lines.size == ends.size,
     1 < ends.size <= 9
   claim any offsets: List<Size> { are_pages(draft, hits, forms, offsets, lines) }
-  claim rejoined(lines, lines.size) == crawl.aired(draft, hits, forms)
+  claim rejoined(lines, lines.size) == airing.aired(draft, hits, forms)
 
   offsets = ends.map(end => pieces[end - 1].end)
   prove every page in 0..ends.size {
@@ -284,7 +284,7 @@ proof fn lines_are_pages(
   }
 
   pages_rejoin(draft, hits, forms, offsets, lines, lines.size)
-  crawl.whole_draft(draft, hits, forms)
+  airing.whole_draft(draft, hits, forms)
 }
 
 proof fn pages_rejoin(
@@ -302,5 +302,5 @@ proof fn pages_rejoin(
 
   if count == 1 { return }
   pages_rejoin(draft, hits, forms, ends, lines, count - 1)
-  crawl.cut_stretch(draft, hits, forms, 0, ends[count - 2], ends[count - 1])
+  airing.cut_stretch(draft, hits, forms, 0, ends[count - 2], ends[count - 1])
 }

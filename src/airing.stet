@@ -1,12 +1,9 @@
-// Writes the text for air, and fits it to one line of the budget if it can.
-part proofs/crawl
+// Writes the text for air, once each hit's form is chosen.
+part proofs/airing
 
 import ./budget { Form }
 import ./draft { is_clean_line }
 import ./search { Hit, gap_start }
-
-// `forms` has the form that each hit was written in, and `overrun` is 0 if the text fits.
-pub data Crawl { text: Text, forms: List<Form>, overrun: Int }
 
 // The draft with each hit replaced by the `form_text` of its chosen form, and nothing else changed.
 pub spec fn aired(draft: [u8], hits: [Hit], forms: [Form]) -> [u8] {
@@ -98,66 +95,6 @@ pub spec fn none_vanishes(draft: [u8], hits: [Hit]) -> Bool {
   }
 }
 
-pub fn fit(draft: Str, hits: [Hit], max_chars: Size) -> Crawl {
-  proved require search.are_in_order(draft, hits)
-  claim result.forms.size == hits.size and result.text.bytes == aired(draft, hits, result.forms)
-  claim if are_clean_lines(draft, hits) { is_clean_line(utf8_chars(result.text)) }
-
-  // If any choice of forms fits, the text does.
-  claim every choice: List<Form> {
-    if choice.size == hits.size and aired(draft, hits, choice).char_count() <= max_chars {
-      result.text.char_count() <= max_chars
-    }
-  }
-
-  // Otherwise every form is short, and the overrun is exact.
-  claim result.overrun == max(result.text.char_count() - max_chars, 0)
-  claim if result.overrun > 0 {
-    every form in result.forms { form is :short }
-  }
-
-  // In a text that fits, a fallback makes it shorter, and all the later ones that would are made
-  // too.
-  claim every index, form in result.forms {
-    if result.overrun == 0 and form is :short {
-      has_shorter_form(draft, hits, hits[index]) and every later in index..hits.size {
-        if has_shorter_form(draft, hits, hits[later]) { result.forms[later] is :short }
-      }
-    }
-  }
-
-  // No fallback is to spare: with it and those before it written in full, the text wouldn't fit.
-  claim every index, form in result.forms {
-    if result.overrun == 0 and form is :short {
-      aired(draft, hits, full_through(result.forms, index)).char_count() > max_chars
-    }
-  }
-
-  all_full = List.filled(hits.size, Form.full)
-  excess = write(draft, hits, all_full).char_count() - max_chars
-  savings = savings_of(draft, hits)
-  forms = budget.choose_forms(savings, excess) else List.filled(hits.size, Form.short)
-  text = write(draft, hits, forms)
-
-  prove every choice: List<Form> {
-    if choice.size == hits.size {
-      aired(draft, hits, choice).char_count()
-        == max_chars + excess - budget.saved(savings, choice, hits.size)
-    }
-  } by {
-    length_after_savings(draft, hits, savings, all_full, choice)
-  }
-
-  prove every index in 0..hits.size {
-    aired(draft, hits, full_through(forms, index)).char_count()
-      == text.char_count() + budget.saved(savings, forms, index + 1)
-  } by {
-    saved_after(savings, forms, index, hits.size)
-  }
-
-  Crawl { overrun: max(text.char_count() - max_chars, 0), text, forms }
-}
-
 // The number of characters by which each hit's short form airs shorter than its full form.
 pub fn savings_of(draft: Str, hits: [Hit]) -> List<Int> {
   proved require search.are_in_order(draft, hits)
@@ -195,7 +132,7 @@ fn expansion(draft: Str, hits: [Hit], hit: Hit, form: Form) -> Str {
   text
 }
 
-fn write(draft: Str, hits: [Hit], forms: [Form]) -> Text {
+pub fn write(draft: Str, hits: [Hit], forms: [Form]) -> Text {
   proved require search.are_in_order(draft, hits), forms.size == hits.size
   claim result.bytes == aired(draft, hits, forms)
   claim if are_clean_lines(draft, hits) { is_clean_line(utf8_chars(result)) }
@@ -284,11 +221,4 @@ spec fn was_doubled(draft: [u8], hits: [Hit], forms: [Form], at: Int) -> Bool {
   is_own_period(draft, hits, at - 1) or any index, hit in hits {
     hit.end == at and table_text(hit, forms[index]).ends_with("..")
   }
-}
-
-// The same forms, but full up to and including the one at `last`.
-pub spec fn full_through(forms: [Form], last: Int) -> [Form] {
-  claim result.size == forms.size
-
-  range_list(0, forms.size).map(index => if index <= last { Form.full } else { forms[index] })
 }

@@ -1,11 +1,5 @@
-// The lemmas behind the claims of `fit` and `add_aired`, and those that `paging` needs.
-part of crawl
-
-proof fn saved_after(savings: [Int], forms: [Form], last: Int, count: Int) {
-  require forms.size == savings.size, 0 <= last < forms.size, 0 <= count <= forms.size
-  claim budget.saved(savings, full_through(forms, last), count)
-    == budget.saved(savings, forms, count) - budget.saved(savings, forms, min(last + 1, count))
-}
+// The lemmas behind the claims of `airing`, and those that `one_line` and `paging` need.
+part of airing
 
 spec fn are_savings(draft: [u8], hits: [Hit], savings: [Int]) -> Bool {
   savings.size == hits.size and every index, hit in hits {
@@ -16,7 +10,7 @@ spec fn are_savings(draft: [u8], hits: [Hit], savings: [Int]) -> Bool {
 }
 
 // Links the numbers that `budget` works on to the length of the text.
-proof fn length_after_savings(
+pub proof fn length_after_savings(
   draft: [u8],
   hits: [Hit],
   savings: [Int],
