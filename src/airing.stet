@@ -1,9 +1,13 @@
 // Writes the text for air, once each hit's form is chosen.
-part proofs/airing
+part periods, proofs/airing
 
 import ./budget { Form }
 import ./draft { is_clean_line }
 import ./search { Hit, gap_start }
+
+// What airs is defined twice. `aired` is of the whole draft, and is plain enough to check by eye,
+// so the claims about a whole crawl use it. `aired_between` is of any stretch, which a page needs,
+// and has to pass over the hits outside it. `whole_draft` proves that they agree.
 
 // The draft with each hit replaced by the `form_text` of its chosen form, and nothing else changed.
 pub spec fn aired(draft: [u8], hits: [Hit], forms: [Form]) -> [u8] {
@@ -27,11 +31,11 @@ spec fn aired_through(draft: [u8], hits: [Hit], forms: [Form], count: Int) -> [u
 pub spec fn aired_between(draft: [u8], hits: [Hit], forms: [Form], start: Int, end: Int) -> [u8] {
   require search.are_in_order(draft, hits), forms.size == hits.size, 0 <= start <= end <= draft.size
 
-  replaced(draft, hits, forms, start, end, hits.size)
+  aired_between_through(draft, hits, forms, start, end, hits.size)
 }
 
 // The same, but only the first `count` hits are looked at.
-spec fn replaced(
+spec fn aired_between_through(
   draft: [u8],
   hits: [Hit],
   forms: [Form],
@@ -46,12 +50,20 @@ spec fn replaced(
   if count == 0 { return draft[start..end] }
   hit = hits[count - 1]
   if hit.start < start or end < hit.end {
-    return replaced(draft, hits, forms, start, end, count - 1)
+    return aired_between_through(draft, hits, forms, start, end, count - 1)
   }
 
-  replaced(draft, hits, forms, start, hit.start, count - 1)
+  aired_between_through(draft, hits, forms, start, hit.start, count - 1)
     + form_text(draft, hits, hit, forms[count - 1])
     + draft[hit.end..end]
+}
+
+// This carries what `add_aired` claims of a stretch over to the whole crawl.
+pub proof fn whole_draft(draft: [u8], hits: [Hit], forms: [Form]) {
+  require search.are_in_order(draft, hits), forms.size == hits.size
+  claim aired_between(draft, hits, forms, 0, draft.size) == aired(draft, hits, forms)
+
+  agree_through(draft, hits, forms, draft.size, hits.size)
 }
 
 // What airs for a hit: its form, less a last period if the draft has its own right after.
@@ -85,13 +97,6 @@ pub spec fn has_shorter_form(draft: [u8], hits: [Hit], hit: Hit) -> Bool {
 pub spec fn are_clean_lines(draft: [u8], hits: [Hit]) -> Bool {
   is_clean_line(utf8_chars(draft)) and every hit in hits {
     is_clean_line(utf8_chars(hit.entry.full)) and is_clean_line(utf8_chars(hit.entry.short))
-  }
-}
-
-// Whether something airs for each hit, in either form.
-pub spec fn none_vanishes(draft: [u8], hits: [Hit]) -> Bool {
-  every hit in hits {
-    form_text(draft, hits, hit, :full).size > 0 and form_text(draft, hits, hit, :short).size > 0
   }
 }
 
@@ -163,7 +168,7 @@ pub fn add_aired(
   }
 
   prove every upto in start..=end {
-    replaced(draft, hits, forms, start, upto, first_hit) == draft.bytes[start..upto]
+    aired_between_through(draft, hits, forms, start, upto, first_hit) == draft.bytes[start..upto]
   } by {
     skip_hits(draft, hits, forms, start, upto, 0, first_hit)
   }
@@ -172,7 +177,7 @@ pub fn add_aired(
   while hits.get(index) is some(hit) and hit.end <= end {
     invariant every upto in at..=end {
       text.bytes + draft.bytes[at..upto]
-        == (old text).bytes + replaced(draft, hits, forms, start, upto, index)
+        == (old text).bytes + aired_between_through(draft, hits, forms, start, upto, index)
     }
 
     invariant if are_clean_lines(draft, hits) and is_clean_line(utf8_chars(old text)) {
@@ -189,36 +194,4 @@ pub fn add_aired(
   proof skip_hits(draft, hits, forms, start, end, index, hits.size)
   proof stays_clean(text, draft, at, end)
   text.add(draft[at..end])
-}
-
-// Whatever the forms are, each period that was typed outside an abbreviation airs in its place.
-pub proof fn typed_period_airs(draft: [u8], hits: [Hit], forms: [Form], at: Int) {
-  require search.are_in_order(draft, hits), forms.size == hits.size, is_own_period(draft, hits, at)
-  claim aired(draft, hits, forms)
-    == aired_between(draft, hits, forms, 0, at)
-      + "."
-      + aired_between(draft, hits, forms, at + 1, draft.size)
-
-  whole_draft(draft, hits, forms)
-  cut_stretch(draft, hits, forms, 0, at, draft.size)
-}
-
-// Two periods air side by side, the second the draft's own, only if they were doubled in the draft
-// or in the table.
-pub proof fn no_period_is_doubled(draft: [u8], hits: [Hit], forms: [Form], at: Int) {
-  require search.are_in_order(draft, hits), forms.size == hits.size, none_vanishes(draft, hits)
-  require is_own_period(draft, hits, at)
-  claim if aired_between(draft, hits, forms, 0, at).last() is some('.') {
-    was_doubled(draft, hits, forms, at)
-  }
-
-  last_period(draft, hits, forms, at, hits.size)
-}
-
-spec fn was_doubled(draft: [u8], hits: [Hit], forms: [Form], at: Int) -> Bool {
-  require forms.size == hits.size
-
-  is_own_period(draft, hits, at - 1) or any index, hit in hits {
-    hit.end == at and table_text(hit, forms[index]).ends_with("..")
-  }
 }

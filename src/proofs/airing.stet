@@ -77,28 +77,21 @@ proof fn skip_hits(
   require search.are_in_order(draft, hits), forms.size == hits.size
   require 0 <= start <= end <= draft.size, 0 <= from <= to <= hits.size
   require every index in from..to { hits[index].start < start or end < hits[index].end }
-  claim replaced(draft, hits, forms, start, end, to)
-    == replaced(draft, hits, forms, start, end, from)
+  claim aired_between_through(draft, hits, forms, start, end, to)
+    == aired_between_through(draft, hits, forms, start, end, from)
 
   if to > from { skip_hits(draft, hits, forms, start, end, from, to - 1) }
 }
 
-pub proof fn whole_draft(draft: [u8], hits: [Hit], forms: [Form]) {
-  require search.are_in_order(draft, hits), forms.size == hits.size
-  claim aired_between(draft, hits, forms, 0, draft.size) == aired(draft, hits, forms)
-
-  replaced_from_start(draft, hits, forms, draft.size, hits.size)
-}
-
-proof fn replaced_from_start(draft: [u8], hits: [Hit], forms: [Form], end: Int, count: Int) {
+proof fn agree_through(draft: [u8], hits: [Hit], forms: [Form], end: Int, count: Int) {
   require search.are_in_order(draft, hits), forms.size == hits.size, 0 <= count <= hits.size
   require gap_start(hits, count) <= end <= draft.size
   decreases count
-  claim replaced(draft, hits, forms, 0, end, count)
+  claim aired_between_through(draft, hits, forms, 0, end, count)
     == aired_through(draft, hits, forms, count) + draft[gap_start(hits, count)..end]
 
   if count > 0 {
-    replaced_from_start(draft, hits, forms, hits[count - 1].start, count - 1)
+    agree_through(draft, hits, forms, hits[count - 1].start, count - 1)
   }
 }
 
@@ -111,10 +104,10 @@ pub proof fn cut_stretch(draft: [u8], hits: [Hit], forms: [Form], start: Int, at
       + [draft[at]]
       + aired_between(draft, hits, forms, at + 1, end)
 
-  cut_replaced(draft, hits, forms, start, at, end, hits.size)
+  cut_stretch_through(draft, hits, forms, start, at, end, hits.size)
 }
 
-proof fn cut_replaced(
+proof fn cut_stretch_through(
   draft: [u8],
   hits: [Hit],
   forms: [Form],
@@ -126,33 +119,20 @@ proof fn cut_replaced(
   require search.are_in_order(draft, hits), forms.size == hits.size, 0 <= count <= hits.size
   require 0 <= start <= at < end <= draft.size, not search.is_in_a_hit(hits, at)
   decreases count
-  claim replaced(draft, hits, forms, start, end, count)
-    == replaced(draft, hits, forms, start, at, count)
+  claim aired_between_through(draft, hits, forms, start, end, count)
+    == aired_between_through(draft, hits, forms, start, at, count)
       + [draft[at]]
-      + replaced(draft, hits, forms, at + 1, end, count)
+      + aired_between_through(draft, hits, forms, at + 1, end, count)
 
   if count == 0 { return }
   hit = hits[count - 1]
   if hit.start < start or end < hit.end {
-    cut_replaced(draft, hits, forms, start, at, end, count - 1)
+    cut_stretch_through(draft, hits, forms, start, at, end, count - 1)
   } else if at < hit.start {
-    cut_replaced(draft, hits, forms, start, at, hit.start, count - 1)
+    cut_stretch_through(draft, hits, forms, start, at, hit.start, count - 1)
   } else {
     skip_hits(draft, hits, forms, at + 1, end, 0, count)
   }
-}
-
-// What airs last before a period of the draft's own is typed text, or a form that ends right there.
-proof fn last_period(draft: [u8], hits: [Hit], forms: [Form], at: Int, count: Int) {
-  require search.are_in_order(draft, hits), forms.size == hits.size, none_vanishes(draft, hits)
-  require is_own_period(draft, hits, at), 0 <= count <= hits.size
-  require every later in count..hits.size { at < hits[later].end }
-  decreases count
-  claim if replaced(draft, hits, forms, 0, at, count).last() is some('.') {
-    was_doubled(draft, hits, forms, at)
-  }
-
-  if count > 0 and at < hits[count - 1].end { last_period(draft, hits, forms, at, count - 1) }
 }
 
 pub spec fn are_no_longer(draft: [u8], hits: [Hit], shorter: [Form], longer: [Form]) -> Bool {
@@ -174,8 +154,8 @@ pub proof fn shorter_forms_air_less(
   require search.are_in_order(draft, hits), are_no_longer(draft, hits, shorter, longer)
   require 0 <= start <= end <= draft.size, 0 <= count <= hits.size
   decreases count
-  claim replaced(draft, hits, shorter, start, end, count).char_count()
-    <= replaced(draft, hits, longer, start, end, count).char_count()
+  claim aired_between_through(draft, hits, shorter, start, end, count).char_count()
+    <= aired_between_through(draft, hits, longer, start, end, count).char_count()
 
   if count == 0 { return }
   hit = hits[count - 1]
