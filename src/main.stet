@@ -95,8 +95,7 @@ fn run(options: Options) -> Outcome {
 
   is_reported = print_report(report.lines(drafted, entries, hits, fitted, options.budget))
 
-  is_too_long = fitted.lines.any(line => line.char_count() > options.budget)
-  if is_too_long { :overrun } else if is_reported { :fits } else { :lost_report }
+  if fitted.is_too_long() { :overrun } else if is_reported { :fits } else { :lost_report }
 }
 
 fn report_error(exit_code: u8, message: Str) -> u8 {

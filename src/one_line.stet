@@ -4,8 +4,8 @@ import ./budget { Form, full_through }
 import ./draft { is_clean_line }
 import ./search { Hit }
 
-// `forms` has the form that each hit was written in, and `overrun` is 0 if the text fits.
-pub data Line { text: Text, forms: List<Form>, overrun: Int }
+// `forms` has the form that each hit was written in.
+pub data Line { text: Text, forms: List<Form>, fits: Bool }
 
 pub fn fit(draft: Str, hits: [Hit], max_chars: Size) -> Line {
   proved require search.are_in_order(draft, hits)
@@ -19,16 +19,16 @@ pub fn fit(draft: Str, hits: [Hit], max_chars: Size) -> Line {
     }
   }
 
-  // Otherwise every form is short, and the overrun is exact.
-  claim result.overrun == max(result.text.char_count() - max_chars, 0)
-  claim if result.overrun > 0 {
+  // Otherwise it's said not to fit, and every form is short.
+  claim result.fits == (result.text.char_count() <= max_chars)
+  claim if not result.fits {
     every form in result.forms { form is :short }
   }
 
   // In a text that fits, a fallback makes it shorter, and all the later ones that would are made
   // too.
   claim every index, form in result.forms {
-    if result.overrun == 0 and form is :short {
+    if result.fits and form is :short {
       has_shorter_form(draft, hits, hits[index]) and every later in index..hits.size {
         if has_shorter_form(draft, hits, hits[later]) { result.forms[later] is :short }
       }
@@ -37,7 +37,7 @@ pub fn fit(draft: Str, hits: [Hit], max_chars: Size) -> Line {
 
   // No fallback is to spare: with it and those before it written in full, the text wouldn't fit.
   claim every index, form in result.forms {
-    if result.overrun == 0 and form is :short {
+    if result.fits and form is :short {
       aired(draft, hits, full_through(result.forms, index)).char_count() > max_chars
     }
   }
@@ -45,7 +45,9 @@ pub fn fit(draft: Str, hits: [Hit], max_chars: Size) -> Line {
   all_full = List.filled(hits.size, Form.full)
   excess = airing.write(draft, hits, all_full).char_count() - max_chars
   savings = airing.savings_of(draft, hits)
-  forms = budget.choose_forms(savings, excess) else List.filled(hits.size, Form.short)
+  chosen = budget.choose_forms(savings, excess)
+  fits = chosen is not none
+  forms = chosen else List.filled(hits.size, Form.short)
   text = airing.write(draft, hits, forms)
 
   prove every choice: List<Form> {
@@ -64,5 +66,5 @@ pub fn fit(draft: Str, hits: [Hit], max_chars: Size) -> Line {
     budget.saved_after(savings, forms, index, hits.size)
   }
 
-  Line { overrun: max(text.char_count() - max_chars, 0), text, forms }
+  Line { text, forms, fits }
 }

@@ -1,4 +1,5 @@
 import ./glossary
+import ./paging
 
 const desk_table = """
   abbreviation,full,short
@@ -17,11 +18,14 @@ const desk_table = """
   WIDE,W\u{ff0e},W.\u{200e}
   """
 
-// Returns the text for air, and its overrun.
+// Returns the text for air, and its overrun as `paging` measures it.
 fn fitted(draft: Str, max_chars: Size) -> (Text, Int) {
   entries = glossary.parse(desk_table)
-  crawl = fit(draft, search.find_hits(draft, entries), max_chars)
-  (crawl.text, crawl.overrun)
+  hits = search.find_hits(draft, entries)
+  line = fit(draft, hits, max_chars)
+  overrun = paging.fit(draft, hits, max_chars, 1).overruns[0]
+  expect line.fits == (overrun == 0)
+  (line.text, overrun)
 }
 
 test "full forms are used down to the last character of the budget" {

@@ -14,7 +14,24 @@ pub type PageCount = Int where 1 <= it <= 9
 const label_size = 6
 
 // `lines` has each page as it airs, label included, and `forms` has the form of each hit.
-pub data Paged { lines: List<Text>, forms: List<Form> }
+// `overruns` has the number of characters by which each line is too long, or 0 if it fits. The
+// report and the exit code both go by that.
+pub data Paged { lines: List<Text>, forms: List<Form>, overruns: List<Int> }
+
+fn Paged.new(take lines: List<Text>, take forms: List<Form>, max_chars: Size) -> Paged {
+  claim result.lines == old lines and result.forms == old forms and is_measured(result, max_chars)
+
+  overruns = lines.map(line => max(line.char_count() - max_chars, 0))
+  Paged { lines, forms, overruns }
+}
+
+pub fn Paged.is_too_long(self) -> Bool { @overruns.any(over => over > 0) }
+
+pub spec fn is_measured(paged: Paged, max_chars: Int) -> Bool {
+  paged.overruns.size == paged.lines.size and every page, line in paged.lines {
+    paged.overruns[page] == max(line.char_count() - max_chars, 0)
+  }
+}
 
 // Pages count from 0 here. A crawl of one page has no label.
 spec fn label(page: Int, count: Int) -> [u8] {
@@ -102,6 +119,8 @@ pub fn fit(draft: Str, hits: [Hit], max_chars: Size, max_pages: PageCount) -> Pa
   proved require search.are_in_order(draft, hits)
   claim result.forms.size == hits.size and 1 <= result.lines.size <= max_pages
   claim if airing.are_clean_lines(draft, hits) { are_clean(result.lines) }
+  claim is_measured(result, max_chars)
+  claim result.is_too_long() == not all_fit(result.lines, max_chars)
 
   // Every break is an allowed one, and nothing is lost, repeated or moved.
   claim any ends: List<Size> { are_pages(draft, hits, result.forms, ends, result.lines) }
@@ -110,7 +129,7 @@ pub fn fit(draft: Str, hits: [Hit], max_chars: Size, max_pages: PageCount) -> Pa
   // A crawl is one line exactly when it fits one or can't be paged, as `one_line` gives it.
   spec unpaged = one_line.fit(draft, hits, max_chars)
   claim (result.lines.size == 1)
-    == (unpaged.overrun == 0
+    == (unpaged.fits
       or max_pages == 1
       or every at in 0..draft.size { not is_break(draft, hits, at) })
   claim if result.lines.size == 1 {
@@ -141,16 +160,14 @@ pub fn fit(draft: Str, hits: [Hit], max_chars: Size, max_pages: PageCount) -> Pa
 
   // What fits one page with a label fits one line without it.
   prove every choice: List<Form> {
-    if choice.size == hits.size and can_fit(draft, hits, choice, 0, 1, max_chars) {
-      line.overrun == 0
-    }
+    if choice.size == hits.size and can_fit(draft, hits, choice, 0, 1, max_chars) { line.fits }
   }
 
-  if line.overrun == 0 or max_pages == 1 { return Paged { lines: [line.text], forms: line.forms } }
+  if line.fits or max_pages == 1 { return Paged([line.text], line.forms, max_chars) }
 
   pieces = breaks.split(draft, hits)
   proof breaks.one_piece_has_no_break(draft, hits, pieces)
-  if pieces.size == 1 { return Paged { lines: [line.text], forms: line.forms } }
+  if pieces.size == 1 { return Paged([line.text], line.forms, max_chars) }
 
   shortest = budget.short_from(airing.savings_of(draft, hits), 0)
   starts = measure(draft, hits, shortest, pieces)
@@ -169,7 +186,7 @@ fn fit_on(draft: Str, hits: [Hit], pieces: [Piece], pages: PageCount, max_chars:
   proved require can_fit(draft, hits, forms_from(draft, hits, 0), 0, pages, max_chars)
   proved require not can_fit(draft, hits, forms_from(draft, hits, 0), 0, pages - 1, max_chars)
   claim is_faithful(draft, hits, result) and result.lines.size == pages
-  claim all_fit(result.lines, max_chars)
+  claim is_measured(result, max_chars) and all_fit(result.lines, max_chars)
   claim are_late_and_needed(draft, hits, result.forms, pages, max_chars)
 
   forms = fall_back(draft, hits, pieces, pages, max_chars)
@@ -182,7 +199,7 @@ fn fit_on(draft: Str, hits: [Hit], pieces: [Piece], pages: PageCount, max_chars:
   lines = write(draft, hits, forms, pieces, ends)
   proof lines_fit(draft, hits, forms, pieces, starts, ends, lines, max_chars)
   proof lines_are_pages(draft, hits, forms, pieces, ends, lines)
-  Paged { lines, forms }
+  Paged(lines, forms, max_chars)
 }
 
 // Writes the pages of a crawl that no choice of forms and breaks can fit.
@@ -198,7 +215,8 @@ fn overrun(
   proved require forms.size == hits.size, pieces.size > 1, max_pages > 1
   proved require not can_fit(draft, hits, forms, 0, max_pages, max_chars)
   claim is_faithful(draft, hits, result) and 1 < result.lines.size <= max_pages
-  claim result.forms == old forms and not all_fit(result.lines, max_chars)
+  claim result.forms == old forms
+  claim is_measured(result, max_chars) and not all_fit(result.lines, max_chars)
 
   starts = measure(draft, hits, forms, pieces)
   proof lengths_decide(draft, hits, forms, pieces, starts, 0, max_pages, max_chars)
@@ -206,7 +224,7 @@ fn overrun(
   lines = write(draft, hits, forms, pieces, ends)
   proof lines_fit(draft, hits, forms, pieces, starts, ends, lines, max_chars)
   proof lines_are_pages(draft, hits, forms, pieces, ends, lines)
-  Paged { lines, forms }
+  Paged(lines, forms, max_chars)
 }
 
 // Falls back from the last expansion, until the pieces fit on that many pages. One more fallback

@@ -61,6 +61,7 @@ pub fn lines(
   max_chars: Size,
 ) -> List<Text> {
   proved require search.are_in_order(draft, hits), fitted.forms.size == hits.size
+  proved require paging.is_measured(fitted, max_chars)
   claim result
     == fallback_lines(draft, hits, fitted.forms, hits.size)
       + doubtful_lines(draft, hits, fitted.forms, hits.size)
@@ -73,17 +74,17 @@ pub fn lines(
   with_positions(draft, fallbacks(hits, fitted))
     + with_positions(draft, doubts(draft, hits, fitted))
     + with_positions(draft, unrecognized)
-    + overruns(fitted.lines, max_chars)
+    + overruns(fitted, max_chars)
 }
 
-fn overruns(pages: [Text], max_chars: Size) -> List<Text> {
-  claim result == overrun_lines(pages, max_chars, pages.size)
+fn overruns(fitted: Paged, max_chars: Size) -> List<Text> {
+  proved require paging.is_measured(fitted, max_chars)
+  claim result == overrun_lines(fitted.lines, max_chars, fitted.lines.size)
 
   var report = List<Text>()
-  for index, page in pages {
-    over = page.char_count() - max_chars
+  for index, over in fitted.overruns {
     if over > 0 {
-      place = if pages.size > 1 { " on page {index + 1}" } else { "" }
+      place = if fitted.lines.size > 1 { " on page {index + 1}" } else { "" }
       unit = if over == 1 { "character" } else { "characters" }
       report.push("overrun{place}: {over} {unit} over the budget of {max_chars}")
     }
