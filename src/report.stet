@@ -15,7 +15,7 @@ spec fn line_at(draft: [u8], start: Int, kind: [u8], message: [u8]) -> [u8] {
   kind + " at character " + signed_decimal(position) + ": " + message
 }
 
-// A line for each of the first `count` hits that aired as something other than its full form.
+// A line for each of the first `count` hits that fell back to a form that differs in the table.
 spec fn fallback_lines(draft: [u8], hits: [Hit], forms: [Form], count: Int) -> [[u8]] {
   if not (0 < count <= min(hits.size, forms.size)) { return [] }
   earlier = fallback_lines(draft, hits, forms, count - 1)
@@ -25,17 +25,18 @@ spec fn fallback_lines(draft: [u8], hits: [Hit], forms: [Form], count: Int) -> [
   earlier + [line_at(draft, start, "fallback", message)]
 }
 
-// A line for each of the first `count` hits that's joined to another word, and didn't air as typed.
+// A line for each of the first `count` hits that's joined to another word, and whose form in the
+// table isn't what was typed.
 spec fn doubtful_lines(draft: [u8], hits: [Hit], forms: [Form], count: Int) -> [[u8]] {
   if not (0 < count <= min(hits.size, forms.size)) { return [] }
   earlier = doubtful_lines(draft, hits, forms, count - 1)
   Hit { start, entry, .. } = hits[count - 1]
-  aired = if forms[count - 1] is :full { entry.full } else { entry.short }
-  if aired == entry.abbreviation or not compound.touches_a_word(draft, hits, hits[count - 1]) {
+  table_form = if forms[count - 1] is :full { entry.full } else { entry.short }
+  if table_form == entry.abbreviation or not compound.touches_a_word(draft, hits, hits[count - 1]) {
     return earlier
   }
 
-  message = "{entry.abbreviation} is written as \"{aired}\", but is joined to another word"
+  message = "{entry.abbreviation} is written as \"{table_form}\", but is joined to another word"
   earlier + [line_at(draft, start, "doubtful", message)]
 }
 
@@ -71,8 +72,8 @@ pub fn lines(
 
   unrecognized = shorthand.unrecognized(draft, entries, hits)
     .map(word => Notice { start: word.start, kind: "unrecognized", message: word.text })
-  with_positions(draft, fallbacks(hits, fitted))
-    + with_positions(draft, doubts(draft, hits, fitted))
+  with_positions(draft, fallbacks(draft, hits, fitted.forms))
+    + with_positions(draft, doubts(draft, hits, fitted.forms))
     + with_positions(draft, unrecognized)
     + overruns(fitted, max_chars)
 }
@@ -103,27 +104,17 @@ spec fn are_in_order(draft: [u8], notices: [Notice]) -> Bool {
   }
 }
 
-fn fallbacks(hits: [Hit], fitted: Paged) -> List<Notice> {
-  proved require fitted.forms.size == hits.size
-  claim every draft: Text {
-    if search.are_in_order(draft, hits) { are_in_order(draft, result) }
-  }
-
-  claim every draft: Text {
-    notice_lines(draft, result) == fallback_lines(draft, hits, fitted.forms, hits.size)
-  }
+fn fallbacks(draft: Str, hits: [Hit], forms: [Form]) -> List<Notice> {
+  proved require search.are_in_order(draft, hits), forms.size == hits.size
+  claim are_in_order(draft, result)
+  claim notice_lines(draft, result) == fallback_lines(draft, hits, forms, hits.size)
 
   var notices = List<Notice>()
   for index, hit in hits {
-    invariant every draft: Text {
-      if search.are_in_order(draft, hits) {
-        are_in_order(draft, notices)
-          and if notices.last() is some(last) { last.start <= search.gap_start(hits, index) }
-      }
-    }
+    invariant if notices.last() is some(last) { last.start <= search.gap_start(hits, index) }
 
     entry = hit.entry
-    if fitted.forms[index] is :short and entry.short != entry.full {
+    if forms[index] is :short and entry.short != entry.full {
       message = "{entry.abbreviation} is written as \"{entry.short}\", not \"{entry.full}\""
       notices.push(Notice { start: hit.start, kind: "fallback", message })
     }
@@ -132,19 +123,19 @@ fn fallbacks(hits: [Hit], fitted: Paged) -> List<Notice> {
   notices
 }
 
-fn doubts(draft: Str, hits: [Hit], fitted: Paged) -> List<Notice> {
-  proved require search.are_in_order(draft, hits), fitted.forms.size == hits.size
+fn doubts(draft: Str, hits: [Hit], forms: [Form]) -> List<Notice> {
+  proved require search.are_in_order(draft, hits), forms.size == hits.size
   claim are_in_order(draft, result)
-  claim notice_lines(draft, result) == doubtful_lines(draft, hits, fitted.forms, hits.size)
+  claim notice_lines(draft, result) == doubtful_lines(draft, hits, forms, hits.size)
 
   var notices = List<Notice>()
   for index, hit in hits {
     invariant if notices.last() is some(last) { last.start <= search.gap_start(hits, index) }
 
     entry = hit.entry
-    aired: Str = if fitted.forms[index] is :full { entry.full } else { entry.short }
-    if compound.is_joined(draft, hits, hit) and aired != entry.abbreviation {
-      message = "{entry.abbreviation} is written as \"{aired}\", but is joined to another word"
+    table_form: Str = if forms[index] is :full { entry.full } else { entry.short }
+    if compound.is_joined(draft, hits, hit) and table_form != entry.abbreviation {
+      message = "{entry.abbreviation} is written as \"{table_form}\", but is joined to another word"
       notices.push(Notice { start: hit.start, kind: "doubtful", message })
     }
   }

@@ -419,10 +419,10 @@ pub fn expected(typed: Str, typed_rows: [Row], budget: Int, max_pages: Int = 1) 
   }
 
   for index, use in found {
-    aired = if is_short[index] { use.row.short } else { use.row.full }
-    if aired != use.row.abbreviation and is_joined(chars, found, use) {
+    table_form = if is_short[index] { use.row.short } else { use.row.full }
+    if table_form != use.row.abbreviation and is_joined(chars, found, use) {
       stderr.add("doubtful at character {use.at + 1}: {use.row.abbreviation} is written as ")
-      stderr.add("\"{aired}\", but is joined to another word\n")
+      stderr.add("\"{table_form}\", but is joined to another word\n")
     }
   }
 
