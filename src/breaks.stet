@@ -3,7 +3,6 @@ part proofs/breaks
 
 import unicode
 import ./airing
-import ./compound { is_letter }
 import ./search { Hit, is_in_a_hit }
 import ./words
 
@@ -24,8 +23,8 @@ spec fn is_beside_a_number(draft: [u8], at: Int) -> Bool {
 
   left = utf8_chars(draft[..at]).last()
   right = utf8_chars(draft[at + 1..]).first()
-  (left is some(0x30..=0x39) and (is_letter(right) or right is some(0x30..=0x39)))
-    or (is_letter(left) and right is some(0x30..=0x39))
+  (left is some(0x30..=0x39) and (words.is_letter(right) or right is some(0x30..=0x39)))
+    or (words.is_letter(left) and right is some(0x30..=0x39))
 }
 
 spec fn is_after_a_negative(draft: [u8], at: Int) -> Bool {

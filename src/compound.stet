@@ -2,44 +2,39 @@
 // hyphen still ends a word, since NB/SB and RTE-9 are meant to be expanded.
 import unicode
 import ./search { Hit, is_in_a_hit }
+import ./words
 
 // Whether the character before `start` is a slash or a hyphen, and the one before that is a letter
 // that's part of no hit.
-spec fn has_word_before(draft: [u8], hits: [Hit], start: Int) -> Bool {
+spec fn has_word_before_spec(draft: [u8], hits: [Hit], start: Int) -> Bool {
   draft.get(start - 1) is some('/' | '-')
-    and is_letter(utf8_chars(draft[..start - 1]).last())
+    and words.is_letter(utf8_chars(draft[..start - 1]).last())
     and not is_in_a_hit(hits, start - 2)
 }
 
 // The same, going forward from `end`.
-spec fn has_word_after(draft: [u8], hits: [Hit], end: Int) -> Bool {
+spec fn has_word_after_spec(draft: [u8], hits: [Hit], end: Int) -> Bool {
   draft.get(end) is some('/' | '-')
-    and is_letter(utf8_chars(draft[end + 1..]).first())
+    and words.is_letter(utf8_chars(draft[end + 1..]).first())
     and not is_in_a_hit(hits, end + 1)
 }
 
-pub spec fn touches_a_word(draft: [u8], hits: [Hit], hit: Hit) -> Bool {
+pub spec fn is_in_a_compound_spec(draft: [u8], hits: [Hit], hit: Hit) -> Bool {
+  has_word_before_spec(draft, hits, hit.start) or has_word_after_spec(draft, hits, hit.end)
+}
+
+// Whether the hit has a slash or a hyphen beside it, and beyond that a letter that's part of no
+// hit.
+pub fn is_in_a_compound(draft: Str, hits: [Hit], hit: Hit) -> Bool {
+  proved require search.are_in_order(draft, hits), hits.has(hit)
+  claim result == is_in_a_compound_spec(draft, hits, hit)
+
   has_word_before(draft, hits, hit.start) or has_word_after(draft, hits, hit.end)
 }
 
-pub spec fn is_letter(found: Int?) -> Bool {
-  found is some(code)
-    and 0 <= code <= 0x10ffff
-    and Char.of(u32(code)) is some(char)
-    and unicode.is_letter(char)
-}
-
-// Whether a slash or a hyphen joins the hit to a letter that's part of no hit.
-pub fn is_joined(draft: Str, hits: [Hit], hit: Hit) -> Bool {
-  proved require search.are_in_order(draft, hits), hits.has(hit)
-  claim result == touches_a_word(draft, hits, hit)
-
-  is_joined_before(draft, hits, hit.start) or is_joined_after(draft, hits, hit.end)
-}
-
-fn is_joined_before(draft: Str, hits: [Hit], start: Size) -> Bool {
+fn has_word_before(draft: Str, hits: [Hit], start: Size) -> Bool {
   proved require search.are_in_order(draft, hits), draft.is_boundary(start)
-  claim result == has_word_before(draft, hits, start)
+  claim result == has_word_before_spec(draft, hits, start)
 
   var before = draft[..start]
   if before.next_back() is not some('/' | '-') { return false }
@@ -48,9 +43,9 @@ fn is_joined_before(draft: Str, hits: [Hit], start: Size) -> Bool {
   unicode.is_letter(char) and not search.is_matched(draft, hits, start - 2)
 }
 
-fn is_joined_after(draft: Str, hits: [Hit], end: Size) -> Bool {
+fn has_word_after(draft: Str, hits: [Hit], end: Size) -> Bool {
   proved require search.are_in_order(draft, hits), draft.is_boundary(end)
-  claim result == has_word_after(draft, hits, end)
+  claim result == has_word_after_spec(draft, hits, end)
 
   var after = draft[end..]
   if after.next_char() is not some('/' | '-') { return false }

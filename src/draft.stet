@@ -1,4 +1,4 @@
-// Turns what the operator typed into the single line that a crawl is, and says if that can't air.
+// Joins what the operator typed into words with single spaces, and says if that can't air.
 part proofs/draft
 
 import unicode
@@ -9,7 +9,7 @@ pub fn is_line_break(char: Char) -> Bool {
   char is '\n'..='\r' | '\u{85}' | '\u{2028}' | '\u{2029}'
 }
 
-spec fn is_one_line(codes: [Int]) -> Bool {
+spec fn has_no_line_breaks(codes: [Int]) -> Bool {
   every code in codes { code is not 0x0a..=0x0d | 0x85 | 0x2028 | 0x2029 }
 }
 
@@ -19,7 +19,9 @@ spec fn has_no_controls(codes: [Int]) -> Bool {
   every code in codes { not is_control(code) }
 }
 
-pub spec fn is_clean_line(codes: [Int]) -> Bool { is_one_line(codes) and has_no_controls(codes) }
+pub spec fn is_clean_line(codes: [Int]) -> Bool {
+  has_no_line_breaks(codes) and has_no_controls(codes)
+}
 
 // Unicode's White_Space characters.
 spec fn is_white(code: Int) -> Bool {
@@ -54,8 +56,8 @@ pub spec fn single_spaced(words: [[Int]]) -> [Int] {
 
 // Turns each run of white space into one space, and leaves none at either end. So an entry is found
 // however it was spaced, and a file's last line ending doesn't count against the budget.
-pub fn as_one_line(typed: Str) -> Text {
-  claim is_one_line(utf8_chars(result))
+pub fn join(typed: Str) -> Text {
+  claim has_no_line_breaks(utf8_chars(result))
 
   // An abbreviation that was a good cell is still one when it's joined.
   claim if has_no_controls(utf8_chars(typed)) { has_no_controls(utf8_chars(result)) }
@@ -72,7 +74,7 @@ pub fn as_one_line(typed: Str) -> Text {
   spec var done: List<Int> = []
   for char in text.chars {
     invariant done + utf8_chars(_rest) == utf8_chars(text)
-    invariant is_one_line(utf8_chars(joined))
+    invariant has_no_line_breaks(utf8_chars(joined))
     invariant if has_no_controls(done) { has_no_controls(utf8_chars(joined)) }
     invariant words_of(utf8_chars(joined)) == words_of(done)
     invariant utf8_chars(joined) == single_spaced(words_of(done))
@@ -123,7 +125,7 @@ pub fn Refusal.message(self) -> Text {
   }
 }
 
-// `joined` is what `as_one_line` gave, so its tabs and line breaks are spaces by now.
+// `joined` is what `join` gave, so its tabs and line breaks are spaces by now.
 pub fn refusal(joined: Str) -> Refusal? {
   claim match result {
     some(:blank) => is_blank(joined)

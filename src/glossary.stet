@@ -78,7 +78,7 @@ fn read_entries(text: Str) -> List<Entry> {
 
     // The cell is checked first, since joining it would turn a tab into a space.
     typed = checked_cell(without_padding(rows.row[abbreviation_at]), line, "abbreviation")
-    abbreviation = draft.as_one_line(typed)
+    abbreviation = draft.join(typed)
     if first_lines.get(abbreviation) is some(first_line) {
       fail TableError.repeated(line, abbreviation, first_line)
     }

@@ -50,7 +50,7 @@ fn read_draft(file: cli.FileOrDash?) -> Text {
     fail Failure.bad_input("can't read the draft: {e}")
   }
 
-  joined = draft.as_one_line(bytes.utf8() else fail Failure.bad_input("the draft isn't UTF-8"))
+  joined = draft.join(bytes.utf8() else fail Failure.bad_input("the draft isn't UTF-8"))
   if draft.refusal(joined) is some(reason) { fail Failure.bad_input(reason.message()) }
   joined
 }
@@ -194,7 +194,7 @@ spec fn is_the_table(options: Options, entries: [Entry]) -> Bool {
 spec fn is_the_draft(options: Options, drafted: [u8]) -> Bool {
   any io.reader_or_stdin(path) returned opened {
     path == options.draft?.path() and any io.Reader.read_all(input, _) returned bytes {
-      identical(input, opened) and any draft.as_one_line(typed) returned joined {
+      identical(input, opened) and any draft.join(typed) returned joined {
         typed.bytes == bytes and joined.bytes == drafted
       }
     }

@@ -25,14 +25,15 @@ spec fn fallback_lines(draft: [u8], hits: [Hit], forms: [Form], count: Int) -> [
   earlier + [line_at(draft, start, "fallback", message)]
 }
 
-// A line for each of the first `count` hits that's joined to another word, and whose form in the
-// table isn't what was typed.
+// A line for each of the first `count` hits that's in a compound, and whose form in the table
+// isn't what was typed.
 spec fn doubtful_lines(draft: [u8], hits: [Hit], forms: [Form], count: Int) -> [[u8]] {
   if not (0 < count <= min(hits.size, forms.size)) { return [] }
   earlier = doubtful_lines(draft, hits, forms, count - 1)
   Hit { start, entry, .. } = hits[count - 1]
   table_form = if forms[count - 1] is :full { entry.full } else { entry.short }
-  if table_form == entry.abbreviation or not compound.touches_a_word(draft, hits, hits[count - 1]) {
+  if table_form == entry.abbreviation
+      or not compound.is_in_a_compound_spec(draft, hits, hits[count - 1]) {
     return earlier
   }
 
@@ -134,7 +135,7 @@ fn doubts(draft: Str, hits: [Hit], forms: [Form]) -> List<Notice> {
 
     entry = hit.entry
     table_form: Str = if forms[index] is :full { entry.full } else { entry.short }
-    if compound.is_joined(draft, hits, hit) and table_form != entry.abbreviation {
+    if compound.is_in_a_compound(draft, hits, hit) and table_form != entry.abbreviation {
       message = "{entry.abbreviation} is written as \"{table_form}\", but is joined to another word"
       notices.push(Notice { start: hit.start, kind: "doubtful", message })
     }

@@ -96,7 +96,7 @@ fn is_set_apart(key: Str, start: Int, end: Int) -> Bool {
 // An apostrophe, a period or a digit, or none where the word ends.
 fn is_edge(beside: Char?) -> Bool {
   char = beside else return true
-  words.is_joiner(char) or unicode.is_digit(char)
+  words.is_apostrophe_or_period(char) or unicode.is_digit(char)
 }
 
 fn letter_count(word: Str) -> Int { word.char_list().count(unicode.is_letter) }

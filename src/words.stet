@@ -23,7 +23,7 @@ fn is_period(char: Char) -> Bool { char is '.' | '\u{2024}' | '\u{fe52}' | '\u{f
 
 // These are part of a word only between two word characters, as in COUNTY'S and U.S. Otherwise an
 // entry for S would be found in both.
-pub fn is_joiner(char: Char) -> Bool { is_apostrophe(char) or is_period(char) }
+pub fn is_apostrophe_or_period(char: Char) -> Bool { is_apostrophe(char) or is_period(char) }
 
 // Such as the soft hyphen, the zero-width joiner and the selector after an emoji, which have no say
 // in where a word ends. The zero-width space isn't one of them, since it's meant to end a word.
@@ -57,14 +57,16 @@ fn ends_with_word_char(text: Str) -> Bool {
 
 fn is_in_word(before: Str, char: Char, after: Str) -> Bool {
   is_word_char(char)
-    or (is_joiner(char) and ends_with_word_char(before) and starts_with_word_char(after))
+    or (is_apostrophe_or_period(char)
+      and ends_with_word_char(before)
+      and starts_with_word_char(after))
 }
 
 // Whether a whole word may start here: the character before, if any, is no part of a word.
 pub fn is_clear_before(text: Str, at: Int) -> Bool {
   claim if result { text.is_boundary(at) }
   claim if result { not is_ascii_word_part(text, at - 1) }
-  claim if 0 <= at <= text.size and is_ascii_word_break(text, at - 1) { result }
+  claim if 0 <= at <= text.size and is_ascii_separator(text, at - 1) { result }
 
   if not text.is_boundary(at) { return false }
   var before = to_last_visible(text[..at])
@@ -76,7 +78,7 @@ pub fn is_clear_before(text: Str, at: Int) -> Bool {
 pub fn is_clear_after(text: Str, at: Int) -> Bool {
   claim if result { text.is_boundary(at) }
   claim if result { not is_ascii_word_part(text, at) }
-  claim if 0 <= at <= text.size and is_ascii_word_break(text, at) { result }
+  claim if 0 <= at <= text.size and is_ascii_separator(text, at) { result }
 
   if not text.is_boundary(at) { return false }
   var after = from_first_visible(text[at..])
@@ -87,7 +89,7 @@ pub fn is_clear_after(text: Str, at: Int) -> Bool {
 // In ASCII text, the claims above leave no place undecided.
 pub proof fn ascii_is_settled(text: [u8], at: Int) {
   require every byte in text { byte < 128 }
-  claim is_ascii_word_break(text, at) == not is_ascii_word_part(text, at)
+  claim is_ascii_separator(text, at) == not is_ascii_word_part(text, at)
 }
 
 pub data Word { start: Size, text: Str }
@@ -100,12 +102,14 @@ pub fn split(text: Str) -> List<Word> {
 
   claim are_apart(result) and every word in result { text.is_boundary(word.start) }
 
-  // No ASCII letter or digit is left out, and no word runs on over a break.
+  // No ASCII letter or digit is left out, and no word runs on over a separator.
   claim every at in 0..text.size {
     if is_ascii_word_part(text, at) { is_covered(result, at) }
   }
 
-  claim every word in result { has_no_break(text, word.start, word.start + word.text.size) }
+  claim every word in result {
+    has_no_separator(text, word.start, word.start + word.text.size)
+  }
 
   // `start..end` is the word that's being read, and is empty between words.
   var found = List<Word>(), start = 0, end = 0, next = 0, rest = text
@@ -119,7 +123,7 @@ pub fn split(text: Str) -> List<Word> {
       if is_ascii_word_part(text, done) { is_covered(found, done) or start <= done < end }
     }
 
-    invariant if start < end { has_no_break(text, start, next) }
+    invariant if start < end { has_no_separator(text, start, next) }
 
     at = next
     next = text.size - rest.size
@@ -149,8 +153,8 @@ spec fn is_covered(found: [Word], at: Int) -> Bool {
   any word in found { word.start <= at < word.start + word.text.size }
 }
 
-spec fn has_no_break(text: [u8], start: Int, end: Int) -> Bool {
-  every at in start..end { not is_ascii_word_break(text, at) }
+spec fn has_no_separator(text: [u8], start: Int, end: Int) -> Bool {
+  every at in start..end { not is_ascii_separator(text, at) }
 }
 
 // An ASCII letter or digit, or an apostrophe or a period between two of those.
@@ -163,7 +167,7 @@ pub spec fn is_ascii_word_part(text: [u8], at: Int) -> Bool {
 
 // Any other ASCII character, or a place outside the text. That leaves open only an apostrophe or a
 // period whose neighbors aren't ASCII, and might both be letters.
-pub spec fn is_ascii_word_break(text: [u8], at: Int) -> Bool {
+pub spec fn is_ascii_separator(text: [u8], at: Int) -> Bool {
   is_plainly_no_letter(text, at)
     and if text.get(at) is some('\'' | '`' | '.') {
       is_plainly_no_letter(text, at - 1) or is_plainly_no_letter(text, at + 1)
@@ -176,4 +180,12 @@ spec fn is_alphanumeric_at(text: [u8], at: Int) -> Bool {
 
 spec fn is_plainly_no_letter(text: [u8], at: Int) -> Bool {
   not is_alphanumeric_at(text, at) and if 0 <= at < text.size { text[at] < 128 }
+}
+
+// Whether there's a code point, and it's a letter in any script.
+pub spec fn is_letter(found: Int?) -> Bool {
+  found is some(code)
+    and 0 <= code <= 0x10ffff
+    and Char.of(u32(code)) is some(char)
+    and unicode.is_letter(char)
 }

@@ -27,9 +27,9 @@ test "a letter, a digit or an accent carries a word on" {
 }
 
 test "an apostrophe, a period or a soft hyphen inside a word doesn't split it" {
-  joiner = each("'", "’", ".", "\u{ad}")
-  expect not stands_alone("COUNTY{joiner}", "S", "")
-  expect not stands_alone("", "EVAC", "{joiner}UEE")
+  mark = each("'", "’", ".", "\u{ad}")
+  expect not stands_alone("COUNTY{mark}", "S", "")
+  expect not stands_alone("", "EVAC", "{mark}UEE")
 }
 
 test "invisible characters neither end a word nor carry it on" {
@@ -44,14 +44,14 @@ test "invisible characters neither end a word nor carry it on" {
 }
 
 test "every character in Unicode is part of a word, or isn't, as its category says" {
-  joiners = "'’＇\u{55a}‘‛`´′.\u{2024}\u{fe52}\u{ff0e}".char_list()
+  marks = "'’＇\u{55a}‘‛`´′.\u{2024}\u{fe52}\u{ff0e}".char_list()
   for code in 0..=0x10ffff {
     char = Char.of(u32(code)) else continue
     label = unicode.category(char).label
     is_unseen = (label == "Cf" or unicode.is_default_ignorable(char)) and code != 0x200b
     is_picture = code is 0x2139 | 0x20e3
     is_part = (label[0] is 'L' | 'M' or label == "Nd") and not is_unseen and not is_picture
-    is_part_inside = is_part or is_unseen or joiners.has(char)
+    is_part_inside = is_part or is_unseen or marks.has(char)
     text = "{char}A{char}A{char}"
     size = char.utf8_size()
 
@@ -112,7 +112,7 @@ test "each word that's split off is a whole word" (text: Text) {
   }
 }
 
-// Random text seldom has a joiner between two letters, so this tries every short mix.
+// Random text seldom has an apostrophe between two letters, so this tries every short mix.
 test "splitting finds the same word edges as the search does" {
   var text = ""
   for _ in 0..4 { text.add(each("A", "É", "'", " ", "\u{ad}")) }

@@ -94,8 +94,8 @@ expect_exit 1 --table large.csv --budget 1000000 large.txt
 tail -n 1 err | grep -qx 'overrun: 499999 characters over the budget of 1000000'
 
 # As many abbreviations again, in pairs. Only the second of each pair is joined to another word.
-awk 'BEGIN { for (i = 0; i < 250000; i++) print "Q" i % 50000 "/Q1-a" }' > joined.txt
-expect_exit 0 --table large.csv --budget 7000000 joined.txt
+awk 'BEGIN { for (i = 0; i < 250000; i++) print "Q" i % 50000 "/Q1-a" }' > compounds.txt
+expect_exit 0 --table large.csv --budget 7000000 compounds.txt
 [ "$(grep -c '^doubtful' err)" -eq 250000 ]
 
 # A million words, which are 9 characters in full and 6 in short, with the space. Each page has room

@@ -185,7 +185,7 @@ fn is_matched(found: [Use], at: Int) -> Bool {
 }
 
 // Looks one character beyond each end of the abbreviation for the mark, and two for the letter.
-fn is_joined(chars: [Char], found: [Use], use: Use) -> Bool {
+fn is_in_a_compound(chars: [Char], found: [Use], use: Use) -> Bool {
   last = use.at + use.row.abbreviation.char_count() - 1
   [(use.at - 1, use.at - 2), (last + 1, last + 2)].any(((mark, beyond)) => {
     chars.get(mark) is some('/' | '-')
@@ -420,7 +420,7 @@ pub fn expected(typed: Str, typed_rows: [Row], budget: Int, max_pages: Int = 1) 
 
   for index, use in found {
     table_form = if is_short[index] { use.row.short } else { use.row.full }
-    if table_form != use.row.abbreviation and is_joined(chars, found, use) {
+    if table_form != use.row.abbreviation and is_in_a_compound(chars, found, use) {
       stderr.add("doubtful at character {use.at + 1}: {use.row.abbreviation} is written as ")
       stderr.add("\"{table_form}\", but is joined to another word\n")
     }

@@ -1,4 +1,4 @@
-// The lemmas behind the claims of `as_one_line`.
+// The lemmas behind the claims of `join`.
 part of draft
 
 proof fn one_more(codes: [Int], code: Int) {
