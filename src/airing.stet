@@ -9,7 +9,8 @@ import ./search { Hit, gap_start }
 // so the claims about a whole crawl use it. `aired_between` is of any stretch, which a page needs,
 // and has to pass over the hits outside it. `whole_draft` proves that they agree.
 
-// The draft with each hit replaced by the `form_text` of its chosen form, and nothing else changed.
+// The draft with each hit replaced by the `expansion_spec` of its chosen form, and nothing else
+// changed.
 pub spec fn aired(draft: [u8], hits: [Hit], forms: [Form]) -> [u8] {
   require search.are_in_order(draft, hits), forms.size == hits.size
 
@@ -24,7 +25,7 @@ spec fn aired_through(draft: [u8], hits: [Hit], forms: [Form], count: Int) -> [u
   hit = hits[count - 1]
   aired_through(draft, hits, forms, count - 1)
     + draft[gap_start(hits, count - 1)..hit.start]
-    + form_text(draft, hits, hit, forms[count - 1])
+    + expansion_spec(draft, hits, hit, forms[count - 1])
 }
 
 // What airs for `draft[start..end]`: the same, for the hits that lie within it.
@@ -54,7 +55,7 @@ spec fn aired_between_through(
   }
 
   aired_between_through(draft, hits, forms, start, hit.start, count - 1)
-    + form_text(draft, hits, hit, forms[count - 1])
+    + expansion_spec(draft, hits, hit, forms[count - 1])
     + draft[hit.end..end]
 }
 
@@ -67,7 +68,7 @@ pub proof fn whole_draft(draft: [u8], hits: [Hit], forms: [Form]) {
 }
 
 // What airs for a hit: its form, less a last period if the draft has its own right after.
-pub spec fn form_text(draft: [u8], hits: [Hit], hit: Hit, form: Form) -> [u8] {
+pub spec fn expansion_spec(draft: [u8], hits: [Hit], hit: Hit, form: Form) -> [u8] {
   text = table_text(hit, form)
   if text.last() is some('.') and is_own_period(draft, hits, hit.end) {
     text[..text.size - 1]
@@ -82,7 +83,7 @@ spec fn table_text(hit: Hit, form: Form) -> [u8] {
 
 // Whether the byte at `at` is a period that was typed outside every abbreviation.
 spec fn is_own_period(draft: [u8], hits: [Hit], at: Int) -> Bool {
-  draft.get(at) is some('.') and not search.is_in_a_hit(hits, at)
+  draft.get(at) is some('.') and not search.is_matched_spec(hits, at)
 }
 
 // Whether `count` is the number of hits that start before `at`.
@@ -91,7 +92,8 @@ pub spec fn are_hits_before(hits: [Hit], count: Int, at: Int) -> Bool {
 }
 
 pub spec fn has_shorter_form(draft: [u8], hits: [Hit], hit: Hit) -> Bool {
-  form_text(draft, hits, hit, :short).char_count() < form_text(draft, hits, hit, :full).char_count()
+  expansion_spec(draft, hits, hit, :short).char_count()
+    < expansion_spec(draft, hits, hit, :full).char_count()
 }
 
 pub spec fn are_clean_lines(draft: [u8], hits: [Hit]) -> Bool {
@@ -115,7 +117,7 @@ pub fn savings_of(draft: Str, hits: [Hit]) -> List<Int> {
 fn expansion(draft: Str, hits: [Hit], hit: Hit, form: Form) -> Str {
   from hit
   proved require search.are_in_order(draft, hits)
-  claim result.bytes == form_text(draft, hits, hit, form)
+  claim result.bytes == expansion_spec(draft, hits, hit, form)
 
   // A viewer misses nothing of a form: all of it airs, or the draft's next character completes it.
   spec listed = table_text(hit, form)

@@ -3,7 +3,7 @@ part proofs/breaks
 
 import unicode
 import ./airing
-import ./search { Hit, is_in_a_hit }
+import ./search { Hit, is_matched_spec }
 import ./words
 
 // The text between one break and the next, which always stays on one page. `start` and `end` are
@@ -11,14 +11,14 @@ import ./words
 pub data Piece { start: Size, end: Size, first_hit: Size, ends_sentence: Bool }
 
 // Whether a page may break at the byte `at`.
-pub spec fn is_break(draft: [u8], hits: [Hit], at: Int) -> Bool {
+pub spec fn may_break_spec(draft: [u8], hits: [Hit], at: Int) -> Bool {
   draft.get(at) is some(' ')
-    and not is_in_a_hit(hits, at)
-    and not is_beside_a_number(draft, at)
-    and not is_after_a_negative(draft, at)
+    and not is_matched_spec(hits, at)
+    and not holds_a_number_spec(draft, at)
+    and not follows_a_negative_spec(draft, at)
 }
 
-spec fn is_beside_a_number(draft: [u8], at: Int) -> Bool {
+spec fn holds_a_number_spec(draft: [u8], at: Int) -> Bool {
   require 0 <= at < draft.size
 
   left = utf8_chars(draft[..at]).last()
@@ -27,7 +27,7 @@ spec fn is_beside_a_number(draft: [u8], at: Int) -> Bool {
     or (words.is_letter(left) and right is some(0x30..=0x39))
 }
 
-spec fn is_after_a_negative(draft: [u8], at: Int) -> Bool {
+spec fn follows_a_negative_spec(draft: [u8], at: Int) -> Bool {
   require 0 <= at < draft.size
 
   // Every real draft is text of such a size, but a proof's needn't be.
@@ -63,8 +63,8 @@ spec fn is_piece(draft: [u8], hits: [Hit], piece: Piece) -> Bool {
     and draft.is_boundary(piece.start)
     and draft.is_boundary(piece.end)
     and airing.are_hits_before(hits, piece.first_hit, piece.start)
-    and (piece.end == draft.size or is_break(draft, hits, piece.end))
-    and every at in piece.start..piece.end { not is_break(draft, hits, at) }
+    and (piece.end == draft.size or may_break_spec(draft, hits, piece.end))
+    and every at in piece.start..piece.end { not may_break_spec(draft, hits, at) }
 }
 
 // The same, and they reach its end.
@@ -81,7 +81,7 @@ pub fn split(draft: Str, hits: [Hit]) -> List<Piece> {
   for at in 0..draft.size {
     invariant are_leading_pieces(draft, hits, pieces) and start == piece_start(pieces, pieces.size)
     invariant start <= at and draft.is_boundary(start)
-    invariant every passed in start..at { not is_break(draft, hits, passed) }
+    invariant every passed in start..at { not may_break_spec(draft, hits, passed) }
 
     if may_break(draft, hits, at) {
       pieces.push(piece_between(draft, hits, start, at))
@@ -95,7 +95,7 @@ pub fn split(draft: Str, hits: [Hit]) -> List<Piece> {
 
 fn may_break(draft: Str, hits: [Hit], at: Size) -> Bool {
   proved require search.are_in_order(draft, hits), at < draft.size
-  claim result == is_break(draft, hits, at)
+  claim result == may_break_spec(draft, hits, at)
 
   draft[at] == ' '
     and not search.is_matched(draft, hits, at)
@@ -107,7 +107,7 @@ fn may_break(draft: Str, hits: [Hit], at: Size) -> Bool {
 // RTE 9 and 1 1/2.
 fn holds_a_number(draft: Str, at: Size) -> Bool {
   proved require draft.get(at) is some(' ')
-  claim result == is_beside_a_number(draft, at)
+  claim result == holds_a_number_spec(draft, at)
 
   var before = draft[..at], after = draft[at + 1..]
   left = before.next_back() else return false
@@ -122,7 +122,7 @@ const negatives: [Str; 6] = ["NO", "NOT", "NEVER", "CANNOT", "DON'T", "DON’T"]
 // Whether the space at `at` comes right after a word that reverses the next, as in NOT EVAC.
 fn follows_a_negative(draft: Str, at: Size) -> Bool {
   proved require at < draft.size
-  claim result == is_after_a_negative(draft, at)
+  claim result == follows_a_negative_spec(draft, at)
 
   negatives.any(negative => {
     start = at - negative.size
@@ -147,13 +147,13 @@ fn piece_between(draft: Str, hits: [Hit], start: Size, end: Size) -> Piece {
 pub proof fn negative_keeps_its_order(draft: Str, hits: [Hit], start: Int, end: Int) {
   require 0 <= start <= end <= draft.size, is_negative(draft.bytes[start..end])
   require draft.get(start - 1) is none | some(' ' | '(' | '"')
-  claim not is_break(draft, hits, end)
+  claim not may_break_spec(draft, hits, end)
 }
 
 // Nor is a number that's typed in groups, such as 1 1/2 or 555 1234, ever cut in two.
 pub proof fn digits_stay_together(draft: Str, hits: [Hit], at: Int) {
   require draft.get(at - 1) is some('0'..='9'), draft.get(at + 1) is some('0'..='9')
-  claim not is_break(draft, hits, at)
+  claim not may_break_spec(draft, hits, at)
 
   if draft[at] == ' ' { utf8_chars_cut(draft.bytes[..at], at - 1) }
 }

@@ -1,7 +1,7 @@
 // Notices an abbreviation that may be only half of a compound, such as the N of N/A. A slash or a
 // hyphen still ends a word, since NB/SB and RTE-9 are meant to be expanded.
 import unicode
-import ./search { Hit, is_in_a_hit }
+import ./search { Hit, is_matched_spec }
 import ./words
 
 // Whether the character before `start` is a slash or a hyphen, and the one before that is a letter
@@ -9,14 +9,14 @@ import ./words
 spec fn has_word_before_spec(draft: [u8], hits: [Hit], start: Int) -> Bool {
   draft.get(start - 1) is some('/' | '-')
     and words.is_letter(utf8_chars(draft[..start - 1]).last())
-    and not is_in_a_hit(hits, start - 2)
+    and not is_matched_spec(hits, start - 2)
 }
 
 // The same, going forward from `end`.
 spec fn has_word_after_spec(draft: [u8], hits: [Hit], end: Int) -> Bool {
   draft.get(end) is some('/' | '-')
     and words.is_letter(utf8_chars(draft[end + 1..]).first())
-    and not is_in_a_hit(hits, end + 1)
+    and not is_matched_spec(hits, end + 1)
 }
 
 pub spec fn is_in_a_compound_spec(draft: [u8], hits: [Hit], hit: Hit) -> Bool {

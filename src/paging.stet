@@ -2,7 +2,7 @@
 part proofs/paging
 
 import ./airing { aired_between }
-import ./breaks { Piece, is_break }
+import ./breaks { Piece, may_break_spec }
 import ./budget { Form }
 import ./draft { is_clean_line }
 import ./layout
@@ -50,7 +50,7 @@ spec fn are_pages(draft: [u8], hits: [Hit], forms: [Form], ends: [Size], lines: 
 
   ends.size == lines.size and ends.last() == draft.size and every page, end in ends {
     page_start(ends, page) <= end <= draft.size
-      and (page == ends.size - 1 or is_break(draft, hits, end))
+      and (page == ends.size - 1 or may_break_spec(draft, hits, end))
       and lines[page].bytes
         == label(page, lines.size) + aired_between(draft, hits, forms, page_start(ends, page), end)
   }
@@ -79,7 +79,7 @@ spec fn can_fit(
 
   start > draft.size
     or (pages > 0 and any end in start..=draft.size {
-      (end == draft.size or is_break(draft, hits, end))
+      (end == draft.size or may_break_spec(draft, hits, end))
         and "(1/2) ".size + aired_between(draft, hits, forms, start, end).char_count() <= max_chars
         and can_fit(draft, hits, forms, end + 1, pages - 1, max_chars)
     })
@@ -131,7 +131,7 @@ pub fn fit(draft: Str, hits: [Hit], max_chars: Size, max_pages: PageCount) -> Pa
   claim (result.lines.size == 1)
     == (unpaged.fits
       or max_pages == 1
-      or every at in 0..draft.size { not is_break(draft, hits, at) })
+      or every at in 0..draft.size { not may_break_spec(draft, hits, at) })
   claim if result.lines.size == 1 {
     result.lines[0] == unpaged.text and result.forms == unpaged.forms
   }

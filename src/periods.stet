@@ -36,7 +36,8 @@ spec fn was_doubled(draft: [u8], hits: [Hit], forms: [Form], at: Int) -> Bool {
 // Whether something airs for each hit, in either form.
 pub spec fn none_vanishes(draft: [u8], hits: [Hit]) -> Bool {
   every hit in hits {
-    form_text(draft, hits, hit, :full).size > 0 and form_text(draft, hits, hit, :short).size > 0
+    expansion_spec(draft, hits, hit, :full).size > 0
+      and expansion_spec(draft, hits, hit, :short).size > 0
   }
 }
 

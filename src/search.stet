@@ -42,7 +42,7 @@ pub spec fn are_in_order(draft: [u8], hits: [Hit]) -> Bool {
   }
 }
 
-pub spec fn is_in_a_hit(hits: [Hit], at: Int) -> Bool {
+pub spec fn is_matched_spec(hits: [Hit], at: Int) -> Bool {
   any hit in hits { hit.start <= at < hit.end }
 }
 
@@ -50,7 +50,7 @@ pub spec fn is_in_a_hit(hits: [Hit], at: Int) -> Bool {
 // ends after it can hold it.
 pub fn is_matched(draft: Str, hits: [Hit], at: Int) -> Bool {
   proved require are_in_order(draft, hits)
-  claim result == is_in_a_hit(hits, at)
+  claim result == is_matched_spec(hits, at)
 
   hits.get(hits.partition_point(hit => hit.end <= at)) is some(hit) and hit.start <= at
 }
@@ -59,7 +59,7 @@ pub fn is_matched(draft: Str, hits: [Hit], at: Int) -> Bool {
 // place in the hits, since a binary search for every word makes a long draft about 30% slower.
 pub fn is_matched_in_turn(draft: Str, hits: [Hit], edit passed: Int, at: Int) -> Bool {
   proved require are_in_order(draft, hits), have_ended(hits, passed, at)
-  claim result == is_in_a_hit(hits, at) and have_ended(hits, passed, at)
+  claim result == is_matched_spec(hits, at) and have_ended(hits, passed, at)
 
   while passed < hits.size and hits[passed].end <= at {
     invariant have_ended(hits, passed, at)

@@ -3,7 +3,7 @@
 import unicode
 import extra/multi_search { Searcher }
 import ./glossary { Entry }
-import ./search { Hit, is_in_a_hit }
+import ./search { Hit, is_matched_spec }
 import ./words { Word }
 
 // Everyday words, and those that alerts often use, in capitals.
@@ -129,7 +129,7 @@ fn is_all_capitals(word: Str) -> Bool {
 fn has_no_vowel(key: Str) -> Bool { key.is_ascii() and key.find_in(ascii_set("AEIOU")) is none }
 
 spec fn left_over(found: [Word], vocabulary: Vocabulary, hits: [Hit]) -> [Word] {
-  found.filter(word => not is_in_a_hit(hits, word.start) and vocabulary.is_shorthand(word.text))
+  found.filter(word => not is_matched_spec(hits, word.start) and vocabulary.is_shorthand(word.text))
 }
 
 // Returns those words in the draft's order. `hits` are the draft's own, as `find_hits` gives them.

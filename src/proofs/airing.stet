@@ -4,8 +4,8 @@ part of airing
 spec fn are_savings(draft: [u8], hits: [Hit], savings: [Int]) -> Bool {
   savings.size == hits.size and every index, hit in hits {
     savings[index]
-      == form_text(draft, hits, hit, :full).char_count()
-        - form_text(draft, hits, hit, :short).char_count()
+      == expansion_spec(draft, hits, hit, :full).char_count()
+        - expansion_spec(draft, hits, hit, :short).char_count()
   }
 }
 
@@ -98,7 +98,7 @@ proof fn agree_through(draft: [u8], hits: [Hit], forms: [Form], end: Int, count:
 // A stretch can be cut at any byte that's in no hit.
 pub proof fn cut_stretch(draft: [u8], hits: [Hit], forms: [Form], start: Int, at: Int, end: Int) {
   require search.are_in_order(draft, hits), forms.size == hits.size
-  require 0 <= start <= at < end <= draft.size, not search.is_in_a_hit(hits, at)
+  require 0 <= start <= at < end <= draft.size, not search.is_matched_spec(hits, at)
   claim aired_between(draft, hits, forms, start, end)
     == aired_between(draft, hits, forms, start, at)
       + [draft[at]]
@@ -117,7 +117,7 @@ proof fn cut_stretch_through(
   count: Int,
 ) {
   require search.are_in_order(draft, hits), forms.size == hits.size, 0 <= count <= hits.size
-  require 0 <= start <= at < end <= draft.size, not search.is_in_a_hit(hits, at)
+  require 0 <= start <= at < end <= draft.size, not search.is_matched_spec(hits, at)
   decreases count
   claim aired_between_through(draft, hits, forms, start, end, count)
     == aired_between_through(draft, hits, forms, start, at, count)
@@ -137,8 +137,8 @@ proof fn cut_stretch_through(
 
 pub spec fn are_no_longer(draft: [u8], hits: [Hit], shorter: [Form], longer: [Form]) -> Bool {
   shorter.size == hits.size and longer.size == hits.size and every index, hit in hits {
-    form_text(draft, hits, hit, shorter[index]).char_count()
-      <= form_text(draft, hits, hit, longer[index]).char_count()
+    expansion_spec(draft, hits, hit, shorter[index]).char_count()
+      <= expansion_spec(draft, hits, hit, longer[index]).char_count()
   }
 }
 

@@ -11,7 +11,7 @@ pub proof fn pieces_are_in_order(draft: [u8], hits: [Hit], pieces: [Piece]) {
 // Every break from a piece's start on is the end of that piece or of a later one.
 pub proof fn break_ends_a_piece(draft: [u8], hits: [Hit], pieces: [Piece], from: Int, at: Int) {
   require are_pieces(draft, hits, pieces), 0 <= from <= pieces.size, piece_start(pieces, from) <= at
-  require at == draft.size or is_break(draft, hits, at)
+  require at == draft.size or may_break_spec(draft, hits, at)
   decreases pieces.size - from
   claim any index in from..pieces.size { pieces[index].end == at }
 
@@ -20,5 +20,5 @@ pub proof fn break_ends_a_piece(draft: [u8], hits: [Hit], pieces: [Piece], from:
 
 pub proof fn one_piece_has_no_break(draft: [u8], hits: [Hit], pieces: [Piece]) {
   require are_pieces(draft, hits, pieces)
-  claim (pieces.size == 1) == every at in 0..draft.size { not is_break(draft, hits, at) }
+  claim (pieces.size == 1) == every at in 0..draft.size { not may_break_spec(draft, hits, at) }
 }

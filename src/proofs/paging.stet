@@ -125,7 +125,7 @@ proof fn lengths_decide(
   }
 
   prove every end in start..=draft.size {
-    if (end == draft.size or is_break(draft, hits, end))
+    if (end == draft.size or may_break_spec(draft, hits, end))
         and aired_between(draft, hits, forms, start, end).char_count() <= room
         and can_fit(draft, hits, forms, end + 1, pages - 1, max_chars) {
       layout.can_fit(starts, from, pages, room)
