@@ -1,19 +1,17 @@
 # crawl
 
-Expands the abbreviations in an alert crawl, and keeps it within its character budget. Build it with `stet release -o out/crawl`.
+This command prepares the emergency crawls that run along the bottom of a television screen. It's for a broadcaster's alert desk, whose operators type a draft in shorthand, such as SVR TSTM WRNG or EVAC RTE 9, for a slot that holds only so many characters.
 
-    crawl --table FILE --budget N [--pages M] [DRAFT]
+The desk keeps a table that gives each abbreviation a full form and a short form. The command expands the draft's abbreviations, uses short forms where the full ones would overrun the slot's budget, and reports what the desk should check before the crawl airs. Anyone who puts its output on air should also read its [limits](#limits).
 
-It reads the draft from the file DRAFT, or from standard input. The text for air goes to standard output, as one line unless you allow [several pages](#pages), and the report for the desk goes to standard error.
+## Expanding a draft
 
-The draft is first joined: each run of Unicode white space, line breaks included, becomes one ordinary space, with none at either end. Matching, the budget and the report's positions all go by that joined draft.
-
-A draft is refused if it has a control character (U+0000 to U+001F, or U+007F to U+009F) other than white space. The message names the first, as in `control character U+0008 at character 11`. Direction marks air as typed. A draft that's blank, with only white space and invisible characters, is refused too, with `the draft is empty`.
+Build the command with `stet release -o out/crawl`. Then give it a table, a budget in characters and a draft. These examples run from the top of this project, with the table in [examples/desk.csv](examples/desk.csv).
 
     $ echo 'SVR TSTM WRNG. EVAC RTE 9 IMMED' | out/crawl --table examples/desk.csv --budget 80
     SEVERE THUNDERSTORM WARNING. EVACUATE ROUTE 9 IMMEDIATELY
 
-When the full forms are too long, expansions fall back to their short forms, starting from the last, until the crawl fits.
+When the full forms are too long, expansions fall back to their short forms, starting from the last, until the crawl fits. The first line below is the crawl. The others are the report, which lists each fallback, and each word that looks like shorthand but wasn't expanded.
 
     $ echo 'SVR TSTM WRNG. EVAC RTE 9 BRDG IMMED' | out/crawl --table examples/desk.csv --budget 52
     SEVERE THUNDERSTORM WARNING. EVACUATE RT 9 BRDG NOW
@@ -29,6 +27,14 @@ If nothing fits, the whole crawl is still written, with every entry short.
     fallback at character 6: RTE is written as "RT", not "ROUTE"
     overrun: 2 characters over the budget of 8
 
+The whole command line looks like this.
+
+    crawl --table FILE --budget N [--pages M] [DRAFT]
+
+It reads the draft from the file DRAFT, or from standard input. The text for air goes to standard output, as one line unless you allow [several pages](#pages), and the report for the desk goes to standard error.
+
+The exit code says whether the crawl can air. A script that airs it on 0 should accept 4 too.
+
 | Exit code | Meaning |
 |-|-|
 | 0 | The crawl fits, on every page. There may still be fallbacks, doubtful expansions or unrecognized shorthand to look at. |
@@ -37,16 +43,28 @@ If nothing fits, the whole crawl is still written, with every entry short.
 | 3 | The crawl couldn't be written in full. |
 | 4 | The crawl fits and was written, but its report couldn't be. It can air, but nobody has seen what the desk should check. |
 
-## A form that ends in a period
+## The table
 
-Where the form that airs ends in a period, and the very next character of the joined draft is a period that's part of no matched abbreviation, the form airs without its last period. That goes for full and short forms, on one line or over pages, and the budget counts only what airs. The report still quotes and compares forms as the table has them.
+The table is a UTF-8 CSV file whose first row names the columns `abbreviation`, `full` and `short`. Each row after that is one entry.
 
-    $ echo 'TOR WRNG FOR POLK CNTY.' | out/crawl --table examples/desk.csv --budget 30
-    TORNADO WARNING FOR POLK CO.
-    fallback at character 19: CNTY is written as "CO.", not "COUNTY"
-    unrecognized at character 14: POLK
+    abbreviation,full,short
+    EVAC,EVACUATE,LEAVE
+    RTE,ROUTE,RT
+    SVR TSTM WRNG,SEVERE THUNDERSTORM WARNING,SEVERE T-STORM WARNING
 
-Just that one period goes, and only the ordinary one, U+002E, counts. With the row `PM,P.M.,PM`, "9 PM...EVAC" airs as "9 P.M...EVACUATE". A form keeps its period before anything else, and at the end of the draft. The draft's period still ends a sentence for a page, and periods that were doubled elsewhere air as typed.
+An abbreviation is expanded only where it stands as a whole word, so EVAC isn't found in EVACUEE. It may be several words, and where several entries start at the same place, the longest wins. It's matched exactly as it's spelled, capitals included, so an entry for OR leaves "or" alone. Text that came from an expansion is never expanded again.
+
+A word is made of letters, digits and accents, in any script. An apostrophe or a period between two of those is part of it, so an entry for S isn't found in COUNTY'S or U.S. Any other punctuation, such as a hyphen or a slash, ends a word.
+
+An abbreviation's spacing is joined as a [draft's](#the-draft) is, so two rows that differ only in that are a repeat, and the table is refused. The two forms keep their own spacing.
+
+A table is refused if a full or short form, once trimmed, is just one ordinary period. The message is like `line 3: the short cell is only a period`, and names the full cell if both are.
+
+## The draft
+
+The draft is first joined: each run of Unicode white space, line breaks included, becomes one ordinary space, with none at either end. Matching, the budget and the report's positions all go by that joined draft.
+
+A draft is refused if it has a control character (U+0000 to U+001F, or U+007F to U+009F) other than white space. The message names the first, as in `control character U+0008 at character 11`. Direction marks air as typed. A draft that's blank, with only white space and invisible characters, is refused too, with `the draft is empty`.
 
 ## Pages
 
@@ -73,21 +91,16 @@ If nothing fits M pages, every entry is short and nothing is cut off. Each page 
     fallback at character 28: IMMED is written as "NOW", not "IMMEDIATELY"
     overrun on page 2: 4 characters over the budget of 22
 
-A page can still reverse an order. Other negatives, such as CAN'T, aren't known, and nor are those that only an expansion brings. NOT is kept only with the word after it, so a page may end with DO NOT YET, and the next begin with EVACUATE.
+## A form that ends in a period
 
-Sentence ends are a guess. The last period of U.S. is taken for one, so a page may end there, in the middle of a sentence. The cure is to give it a row, such as `U.S.,U.S.,U.S.`, which airs as it was typed. The guess also misses a sentence that ends with such a row, or with a quote or a bracket after its mark.
+Where the form that airs ends in a period, and the very next character of the joined draft is a period that's part of no matched abbreviation, the form airs without its last period. That goes for full and short forms, on one line or over pages, and the budget counts only what airs. The report still quotes and compares forms as the table has them.
 
-A page can look empty. An invisible character that stands alone between two spaces, such as a zero-width space or a direction mark, is a word of the joined draft. So it can get a page of its own, which shows only its label.
+    $ echo 'TOR WRNG FOR POLK CNTY.' | out/crawl --table examples/desk.csv --budget 30
+    TORNADO WARNING FOR POLK CO.
+    fallback at character 19: CNTY is written as "CO.", not "COUNTY"
+    unrecognized at character 14: POLK
 
-## The table
-
-The table is a UTF-8 CSV file whose first row names the columns `abbreviation`, `full` and `short`, as in [examples/desk.csv](examples/desk.csv). An abbreviation may be several words. It's matched exactly as it's spelled, capitals included, so an entry for OR leaves "or" alone. Its spacing is joined as a draft's is, so two rows that differ only in that are a repeat. The two forms keep their own spacing.
-
-A table is refused if a full or short form, once trimmed, is just one ordinary period. The message is like `line 3: the short cell is only a period`, and names the full cell if both are.
-
-An invisible character between an entry's words hides it. A zero-width space or a direction mark isn't white space, so joining keeps it. With one beside the space in ST LOUIS, and a row for ST, that airs as STREET LOUIS, and nothing is reported.
-
-A word is made of letters, digits and accents, in any script. An apostrophe or a period between two of those is part of it, so an entry for S isn't found in COUNTY'S or U.S. Any other punctuation, such as a hyphen or a slash, ends a word.
+Just that one period goes, and only the ordinary one, U+002E, counts. With the row `PM,P.M.,PM`, "9 PM...EVAC" airs as "9 P.M...EVACUATE". A form keeps its period before anything else, and at the end of the draft. The draft's period still ends a sentence for a page, and periods that were doubled elsewhere air as typed.
 
 ## Doubtful expansions
 
@@ -99,19 +112,44 @@ Since a slash or a hyphen ends a word, half of a compound may be expanded. It ai
 
 An expansion is doubtful if its abbreviation has `/` or `-` directly before or after it, and the next character beyond that is a letter, in any script, that's part of no matched abbreviation. So NB/SB and RTE-9 aren't doubtful. Nor is an entry that airs exactly as it was typed.
 
-This is a guess. It lists some expansions that are right, as in NB-ONLY. It misses a compound whose other half is a number or is itself in the table, so with rows for N and A, N/A is expanded without a word. It also misses one that's joined by any other mark, such as a dash, a non-breaking hyphen (U+2011) or an underscore, and one with a separate accent or an invisible character beside its slash or hyphen, such as CAFÉ-N if the É is an E and an accent. The cure is to give the compound its own row, such as `N/A,N/A,N/A`, which airs as it was typed.
-
 ## Unrecognized shorthand
 
-A word that wasn't expanded is listed if it's all in capitals, has none of the vowels A, E, I, O and U, or is a word of an abbreviation that's in the wrong case or run into something else, as in Rte9, RTEs and now.EVAC. It airs as it was typed. A word of an abbreviation is noticed inside another if each side of it has that word's edge, an apostrophe, a period or a digit, with a plural S allowed after it. That holds whatever marks or digits it has of its own, as in home.GOV'T and Exit4I95. Other endings hide it, as in EVACing. These are never listed:
+A word that wasn't expanded is listed if it's all in capitals, has none of the vowels A, E, I, O and U, or is a word of an abbreviation that's in the wrong case or run into something else, as in Rte9, RTEs and now.EVAC. It airs as it was typed. A word of an abbreviation is noticed inside another if each side of it has that word's edge, an apostrophe, a period or a digit, with a plural S allowed after it. That holds whatever marks or digits it has of its own, as in home.GOV'T and Exit4I95. These words are never listed:
 
 - numbers, ordinals and times, such as 9, 5TH and 9PM
 - the common words in [src/plain_words.txt](src/plain_words.txt)
 - the words of the table's full forms, even shorthand such as the HWY in a full form US HWY 9, wherever in the draft it stands
 
-ST, ND, RD or TH makes an ordinal only if it comes directly after digits, and is the ending that English gives them, as in 21ST, 22ND, 103RD, 11TH and 112TH. So 42ST and 9.RD are listed. But 21ST is always taken for an ordinal, even where it means 21 STREET.
+ST, ND, RD or TH makes an ordinal only if it comes directly after digits, and is the ending that English gives them, as in 21ST, 22ND, 103RD, 11TH and 112TH. So 42ST and 9.RD are listed.
 
-This is a guess. In a draft that's all capitals it also lists names and less common words, and it misses shorthand such as "Brdge" that has small letters and a vowel. To stop a name from being listed, give it a row, such as `POLK,POLK,POLK`.
+## Limits
+
+The command follows its rules without knowing what a draft means, so read the crawl before it airs. It can be wrong even when the report is empty and the exit code is 0.
+
+### The text can change its meaning
+
+- **A keyword or a phone number is expanded.** "Text EVAC to 888777" airs as "Text EVACUATE to 888777", and 1-800-555-EVAC airs as 1-800-555-EVACUATE.
+- **An abbreviation that ends in a period takes a sentence's period with it.** With the row `ST.,STREET,ST.`, "AVOID MAIN ST. BRIDGE IS OPEN" airs as "AVOID MAIN STREET BRIDGE IS OPEN".
+- **The draft's lines run together.** The two lines "OPEN: NO" and "EVAC RTE 9" become one order, "OPEN: NO EVACUATE ROUTE 9". End each line with a period.
+- **A one-letter row changes plurals and initials.** With a row for S, LANE(S) airs as LANE(SOUTH), and John S. Doe airs as John SOUTH. Doe.
+- **An invisible character between an entry's words hides it.** A zero-width space or a direction mark isn't white space, so joining keeps it. With one beside the space in ST LOUIS, and a row for ST, that airs as STREET LOUIS.
+
+### A page can end in a bad place
+
+- **A page can reverse an order.** Only the five negatives above are known. Others, such as CAN'T, aren't, and nor are those that only an expansion brings. NOT is kept only with the word after it, so a page may end with DO NOT YET, and the next begin with EVACUATE.
+- **A period that's typed after an abbreviation can end a page.** With RTE. 9 in the draft, one page may end with "ROUTE." and the next begin with "9". Type RTE 9, which stays together.
+- **Other sentence ends are a guess too.** The last period of U.S. is taken for one, so a page may end there, in the middle of a sentence. The cure is to give it a row, such as `U.S.,U.S.,U.S.`, which airs as it was typed. The guess also misses a sentence that ends with such a row, or with a quote or a bracket after its mark.
+- **A page can look empty.** An invisible character that stands alone between two spaces, such as a zero-width space or a direction mark, is a word of the joined draft. So it can get a page of its own, which shows only its label.
+
+### The report can miss things, or list too many
+
+- **Doubtful expansions are a guess.** The report lists some that are right, as in NB-ONLY. It misses a compound whose other half is a number or is itself in the table, so with rows for N and A, N/A is expanded and isn't reported. It also misses one that's held together by any other mark, such as a dash, a non-breaking hyphen (U+2011) or an underscore, and one with a separate accent or an invisible character beside its slash or hyphen, such as CAFÉ-N if the É is an E and an accent. The cure is to give the compound its own row, such as `N/A,N/A,N/A`, which airs as it was typed.
+- **Unrecognized shorthand is a guess.** In a draft that's all capitals, the report also lists names and less common words. To stop a name from being listed, give it a row, such as `POLK,POLK,POLK`. It misses shorthand that has small letters and a vowel, such as Brdge, and an abbreviation with an ending other than S, such as EVACing. It always takes 21ST for an ordinal, even where that means 21 STREET.
+
+### A damaged table can be accepted
+
+- **Ditto marks in a notes column lose rows.** A lone `"` on two rows makes one quoted cell of all that lies between them. The second of those rows is lost, and so is every row between the two.
+- **A second row of headings is read as an entry.** That happens when two tables are pasted together. If the second has its columns in another order, its rows are still read in the first's, so their full and short forms may be swapped.
 
 ## What's proved, and what's tested
 
@@ -138,9 +176,9 @@ These are proved for every draft, table, budget and number of pages that the com
   - `--help` and a bad command line write no crawl. Their codes come from Stet's library, and aren't covered here.
 - **No crash.** The program never panics, in its own code or in the libraries that it calls.
 
-The proofs rely on the claims of Stet's libraries. They don't rule out running out of memory, and they don't show that a run ends.
+The proofs rely on the claims of Stet's libraries. They don't rule out running out of memory or a fault in Stet's runtime, and they don't show that a run ends.
 
-Only tested:
+The rest is only tested.
 
 - **Where a word ends beside a character that isn't ASCII,** such as an accented letter or the curly apostrophe in COUNTY’S. Every character in Unicode is tried, at the edge of a word and inside one, and so is every emoji character with its selectors.
 - **Which of the allowed breaks a page ends at:** what counts as a sentence end, including a period that a form shares, that a page prefers one, and how the pages of an overrun are filled. Short drafts are compared, at each budget, with a model that tries every choice of forms and breaks.
@@ -149,3 +187,9 @@ Only tested:
 - **That bad input is refused:** that a bad command line exits with 2, the wording of a refusal, and that a cell or a draft with only invisible characters counts as blank.
 
 The tests also compare the whole command with a plain model on generated tables and drafts, and run the built program on 50,000 entries and 500,000 abbreviations, and on a million words over several pages.
+
+## Working on the code
+
+[NOTES.md](NOTES.md) has the rules that must always hold, and the finer ones that this page leaves out. `stet prove` proves the claims, and `stet test --scripts` runs the tests. The script in slow/ is run by hand, with the built command's full path in `PROGRAM`.
+
+Start at `run` in [src/main.stet](src/main.stet), which calls each step in order. A function whose name ends in `_spec` says what the function without that ending has to return, and is kept apart from it so that one slip can't change both. A module's tests are beside it, and those of the whole command are in src/main.tests and src/command/, along with the plain model.
