@@ -61,11 +61,7 @@ pub fn is_matched_in_turn(draft: Str, hits: [Hit], edit passed: Int, at: Int) ->
   proved require are_in_order(draft, hits), have_ended(hits, passed, at)
   claim result == is_matched_spec(hits, at) and have_ended(hits, passed, at)
 
-  while passed < hits.size and hits[passed].end <= at {
-    invariant have_ended(hits, passed, at)
-
-    passed += 1
-  }
+  while passed < hits.size and hits[passed].end <= at { passed += 1 }
 
   hits.get(passed) is some(hit) and hit.start <= at
 }
